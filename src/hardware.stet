@@ -1,0 +1,30 @@
+// All that a scheduler and the machine have in common: pairs go in, and counters come out.
+
+// These two limits keep a whole run's progress, at most 10^18, inside an Int.
+pub const max_count = 1_000_000
+pub const max_rounds = 1_000_000_000
+
+// A number of tasks or of cores.
+pub type Count = Int where 1 <= it <= max_count
+pub type Rounds = Int where 1 <= it <= max_rounds
+
+// Tasks are numbered from 0.
+pub type Task = u32
+
+// What a task gets done in one round with a core to itself.
+pub const full_speed = 1000
+
+pub type Progress = Int where 0 <= it <= full_speed
+pub type Percent = Int where 0 <= it <= 100
+
+// What a core's two threads run for a round. A thread with none is idle.
+pub data Pair { first: Task?, second: Task? }
+
+// One thread's counters, after a round.
+pub data Reading {
+  task: Task,
+  partner: Task?,
+  progress: Progress,
+  memory: Percent,  // The share of the task's own work that waited for memory.
+  vector: Percent,  // The share that used the vector unit.
+}

@@ -1,0 +1,106 @@
+// The simulated cores. The tasks' phases and demands are private to this module.
+import random
+import ./hardware { Count, Pair, Percent, Progress, Reading, Rounds, Task, full_speed }
+import ./workload { Demand, Phase, Program }
+
+const phases_per_batch = 4
+const demand_spread = 8  // How far a demand may be from what's typical of its phase, in points.
+const counter_noise = 3  // How far a counter may be from the demand, in points.
+const speed_noise = 40   // How far a shared round's progress may be from its mean, in thousandths.
+
+// A task works through batches of reads, and waits for input after each.
+type Worker {
+  program: Program,
+  // Only `enter_phase` draws from this, so a task has the same life however it's scheduled.
+  life: random.Rng,
+  phases_begun: Int,
+  demand: Demand = Demand { scalar: 0, vector: 0, memory: 0, cache: 0 },
+  work_left: Int = 0,
+  ready_at: Int = 0,
+}
+
+pub type Machine { workers: List<Worker>, phase_rounds: Rounds, noise: random.Rng, round: Int = 0 }
+
+// A phase takes `phase_rounds` on average, for a task that runs alone.
+pub fn Machine.new(tasks: Count, phase_rounds: Rounds, seed: Int) -> Machine {
+  workers = List.filled_by(tasks, task => Worker.new(u32(task), phase_rounds, seed))
+  Machine { workers, phase_rounds, noise: random.stream(seed, -1) }
+}
+
+// Says, for each task, whether it can run in the coming round.
+pub fn Machine.ready(self) -> List<Bool> { @workers.map(worker => worker.ready_at <= @round) }
+
+// Runs one round. It panics if a task isn't ready, or is on two threads.
+pub fn Machine.run(edit self, pairs: [Pair]) -> List<Reading> {
+  var readings = List<Reading>()
+  readings.reserve(2 * pairs.size)
+  for pair in pairs {
+    if pair.first is some(task) { readings.push(@measure(task, pair.second)) }
+    if pair.second is some(task) { readings.push(@measure(task, pair.first)) }
+  }
+
+  // Phases change only now, so that both threads of a core have met the same contention.
+  for reading in readings {
+    edit worker = @workers[reading.task]
+    if worker.ready_at > @round { panic("a task was run twice, or while it wasn't ready") }
+    worker.ready_at = @round + 1
+    worker.work_left -= reading.progress
+    while worker.work_left <= 0 { worker.enter_phase(@phase_rounds) }
+  }
+
+  @round += 1
+  readings
+}
+
+fn Machine.mean_speed(self, task: Task, partner: Task?) -> Progress {
+  other = partner else return full_speed
+  workload.speed_beside(@workers[task].demand, @workers[other].demand)
+}
+
+fn Machine.measure(edit self, task: Task, partner: Task?) -> Reading {
+  demand = @workers[task].demand
+  luck = if partner is none { 0 } else { @noise.between(-speed_noise, speed_noise) }
+  Reading {
+    task,
+    partner,
+    progress: @mean_speed(task, partner) * (1000 + luck) / 1000,
+    memory: vary(edit @noise, demand.memory, counter_noise),
+    vector: vary(edit @noise, demand.vector, counter_noise),
+  }
+}
+
+// Starts a task at a random point of a batch, so that the tasks don't change phase in step.
+fn Worker.new(task: Task, phase_rounds: Rounds, seed: Int) -> Worker {
+  var life = random.stream(seed, task)
+  phases_begun = life.below(phases_per_batch)
+  percent_left = life.between(1, 100)
+  var worker = Worker { program: workload.program_of(task), life, phases_begun }
+  worker.enter_phase(phase_rounds)
+  Worker { ..worker, work_left: worker.work_left * percent_left / 100, ready_at: 0 }
+}
+
+fn Worker.enter_phase(edit self, phase_rounds: Rounds) {
+  if @phases_begun % phases_per_batch == 0 {
+    @ready_at += @life.between(1, phase_rounds.ceil_div(2))
+  }
+
+  phase = if @phases_begun % 2 == 0 { @program.opening } else { @program.closing }
+  @demand = draw_demand(edit @life, phase)
+  mean_work = phase_rounds * full_speed
+  @work_left += @life.between(mean_work / 2, mean_work * 3 / 2)
+  @phases_begun += 1
+}
+
+fn draw_demand(edit rng: random.Rng, phase: Phase) -> Demand {
+  Demand {
+    scalar: vary(edit rng, phase.scalar, demand_spread),
+    vector: vary(edit rng, phase.vector, demand_spread),
+    memory: vary(edit rng, phase.memory, demand_spread),
+    cache: vary(edit rng, phase.cache, demand_spread),
+  }
+}
+
+// A share saturates at none and at all.
+fn vary(edit rng: random.Rng, share: Percent, spread: Percent) -> Percent {
+  (share + rng.between(-spread, spread)).clamp(0, 100)
+}

@@ -1,0 +1,53 @@
+import sim
+import tasks
+
+test "a task that has a core to itself runs at full speed" (seed: Int) {
+  var machine = Machine(1, 50, seed)
+  readings = machine.run([Pair { first: none, second: 0 }, Pair { first: none, second: none }])
+  expect readings is [Reading { task: 0, partner: none, progress: 1000, .. }]
+}
+
+test "counters are close to the hidden demands" (seed: Int) {
+  var machine = Machine(2, 50, seed)
+  demands = machine.workers.map(worker => worker.demand)
+  readings = machine.run([Pair { first: 0, second: 1 }])
+  expect readings
+    is [Reading { task: 0, partner: some(1), .. }, Reading { task: 1, partner: some(0), .. }]
+  for task, reading in readings {
+    expect (reading.memory - demands[task].memory).abs() <= 3
+    expect (reading.vector - demands[task].vector).abs() <= 3
+    expect (reading.progress - workload.speed_beside(demands[task], demands[1 - task])).abs() <= 40
+  }
+}
+
+// Runs task 0 whenever it's ready. Returns its first 12 demands, and how many rounds it was
+// blocked.
+fn life_of_first_task(seed: Int, is_shared: Bool) -> (List<Demand>, Int) {
+  var machine = Machine(2, 6, seed), demands = List<Demand>(), blocked = 0
+  while demands.size < 12 {
+    ready = machine.ready()
+    if demands.last() != machine.workers[0].demand { demands.push(machine.workers[0].demand) }
+    blocked += Int(not ready[0])
+    first: Task? = if ready[0] { 0 } else { none }
+    second: Task? = if ready[1] and is_shared { 1 } else { none }
+    _ = machine.run([Pair { first, second }])
+  }
+
+  (demands, blocked)
+}
+
+test "a task has the same phases and waits for input, however it's paired" (seed: Int) {
+  alone = life_of_first_task(seed, false)
+  expect alone == life_of_first_task(seed, true)
+  expect alone.1 >= 2
+}
+
+test "the machine refuses a task that's on two threads, or isn't ready" {
+  sim.allow_panics(1)
+  pair = each(Pair { first: 0, second: 0 }, Pair { first: 0, second: 1 })
+  expect tasks.isolated(() => {
+    var machine = Machine(2, 50, 1)
+    machine.workers[1].ready_at = 1
+    machine.run([pair]).size
+  }) fails tasks.StopReport { .. }
+}
