@@ -28,3 +28,12 @@ pub data Reading {
   memory: Percent,  // The share of the task's own work that waited for memory.
   vector: Percent,  // The share that used the vector unit.
 }
+
+// A way of pairing tasks. It's told nothing but these arguments.
+pub trait Policy {
+  // Returns a pair for each core. `ready` says, for each task, whether it can run.
+  choose(edit self, ready: [Bool]) -> List<Pair>
+
+  // Takes in the counters of the round that it last chose.
+  observe(edit self, ready: [Bool], readings: [Reading])
+}
