@@ -1,0 +1,111 @@
+// One round's seating. After it's made, it changes only by swapping two seats.
+import ./hardware { Count, Pair, Task }
+import ./rates { Kind, Rates, idle }
+
+pub data Seat {
+  task: Task?,
+  kind: Kind,
+  is_due: Bool = false,  // It has to run in this round, to keep the promise.
+}
+
+pub const empty_seat = Seat { task: none, kind: idle }
+
+// The first 2 * cores seats are the threads, and the rest are the bench, where ready tasks wait.
+// The threads are folded in half, so core 0 has the first and the last of them.
+pub type Plan { pub readonly cores: Count, pub readonly seats: List<Seat> }
+  claim @seats.size >= 2 * @cores
+  claim every at in 2 * @cores..@seats.size { not @seats[at].is_due }
+
+pub fn Plan.new(cores: Count, take seats: List<Seat>) -> Plan {
+  proved require seats.size >= 2 * cores
+  proved require every at in 2 * cores..seats.size { not seats[at].is_due }
+
+  Plan { cores, seats }
+}
+
+pub fn Plan.threads(self) -> Size { 2 * @cores }
+
+// Returns the other thread of the same core.
+pub fn Plan.sibling(self, thread: Size) -> Size {
+  require thread < @threads()
+
+  @threads() - 1 - thread
+}
+
+pub fn Plan.partner_kind(self, thread: Size) -> Kind { @seats[@sibling(thread)].kind }
+
+pub fn Plan.pair(self, core: Size) -> Pair {
+  Pair { first: @seats[core].task, second: @seats[@sibling(core)].task }
+}
+
+pub fn Plan.pairs(self) -> List<Pair> { List.filled_by(@cores, core => @pair(core)) }
+
+// The estimated progress of all the cores together.
+pub spec fn Plan.total(self, rates: Rates) -> Int { total_below(@seats, @cores, rates, @cores) }
+
+spec fn total_below(seats: [Seat], cores: Int, rates: Rates, end: Int) -> Int {
+  if not (0 < end <= cores and 2 * cores <= seats.size) { return 0 }
+  total_below(seats, cores, rates, end - 1)
+    + rates.together(seats[end - 1].kind, seats[2 * cores - end].kind)
+}
+
+// Says whether a thread may swap with another seat, which is on another core or on the bench.
+pub fn Plan.can_swap(self, thread: Size, other: Size) -> Bool {
+  thread < @threads()
+    and other < @seats.size
+    and other != thread
+    and other != @sibling(thread)
+    and (other < @threads() or not @seats[thread].is_due)
+}
+
+// Returns how much a swap would add to the estimated total.
+pub inline fn Plan.gain(self, rates: Rates, thread: Size, other: Size) -> Int {
+  here = @gain_on(rates, thread, @seats[other].kind)
+  if other < @threads() { here + @gain_on(rates, other, @seats[thread].kind) } else { here }
+}
+
+inline fn Plan.gain_on(self, rates: Rates, thread: Size, newcomer: Kind) -> Int {
+  partner = @partner_kind(thread)
+  rates.together(newcomer, partner) - rates.together(@seats[thread].kind, partner)
+}
+
+pub fn Plan.swap_for_throughput(edit self, rates: Rates, thread: Size, other: Size) {
+  proved require @can_swap(thread, other) and @gain(rates, thread, other) > 0
+  claim @total(rates) > (old self).total(rates)
+  claim @is_reseating_of(old self)
+
+  spec before = self
+  @seats.swap(thread, other)
+  proof swap_changes_two_cores(before, @seats, rates, thread, other, @cores)
+}
+
+pub spec fn Plan.is_reseating_of(self, before: Plan) -> Bool {
+  @cores == before.cores and is_permutation(@seats, before.seats)
+}
+
+proof fn swap_changes_two_cores(
+  plan: Plan,
+  swapped: [Seat],
+  rates: Rates,
+  thread: Size,
+  other: Size,
+  end: Int,
+) {
+  require plan.can_swap(thread, other), 0 <= end <= plan.cores
+  require swapped
+    == plan.seats.with_item_at(thread, plan.seats[other]).with_item_at(other, plan.seats[thread])
+  claim total_below(swapped, plan.cores, rates, end)
+      - total_below(plan.seats, plan.cores, rates, end)
+    == gain_below(plan, rates, thread, plan.seats[other].kind, end)
+      + gain_below(plan, rates, other, plan.seats[thread].kind, end)
+
+  if end > 0 {
+    swap_changes_two_cores(plan, swapped, rates, thread, other, end - 1)
+  }
+}
+
+// What a newcomer in this seat adds to the cores below `end`.
+spec fn gain_below(plan: Plan, rates: Rates, at: Size, newcomer: Kind, end: Int) -> Int {
+  is_below = at < plan.threads() and min(at, plan.sibling(at)) < end
+  if is_below { plan.gain_on(rates, at, newcomer) } else { 0 }
+}
