@@ -1,0 +1,60 @@
+// Tracks unfair slowdown. Every ready task earns an equal share of each round's progress, whether
+// or not it runs, and is owed the difference between what it has earned and what it has made.
+import ./hardware { Count, Reading }
+
+pub type Ledger {
+  pub readonly owed: List<Int>,  // This is negative for a task that's ahead.
+  pub readonly remainder: Int,   // What didn't divide evenly, and is shared in the next round.
+}
+  claim @owed.sum() + @remainder == 0
+
+pub fn Ledger.new(tasks: Count) -> Ledger { Ledger { owed: List.filled(tasks, 0), remainder: 0 } }
+
+pub fn Ledger.settle(edit self, ready: [Bool], readings: [Reading]) {
+  require ready.size == @owed.size
+  claim @owed.size == old @owed.size
+  claim every task, owed in @owed {
+    earned = if ready[task] { equal_share(old @remainder, ready, readings) } else { 0 }
+    owed == (old @owed)[task] + earned - made_by(task, readings)
+  }
+
+  pot = @remainder + readings.sum(reading => reading.progress)
+  ready_count = ready.count(is_ready => is_ready)
+  share = if ready_count == 0 { 0 } else { pot / ready_count }
+  @remainder = pot - share * ready_count
+  credit(edit @owed, ready, share)
+  debit(edit @owed, readings)
+}
+
+fn credit(edit owed: [Int], ready: [Bool], share: Int) {
+  require ready.size == owed.size
+  claim owed.sum() == old owed.sum() + share * ready.count(is_ready => is_ready)
+  claim every task, now in owed {
+    now == (old owed)[task] + if ready[task] { share } else { 0 }
+  }
+
+  for at, is_ready in ready {
+    invariant owed.sum() == old owed.sum() + share * ready[..at].count(each => each)
+
+    if is_ready { owed[at] += share }
+  }
+}
+
+fn debit(edit owed: [Int], readings: [Reading]) {
+  claim owed.sum() == old owed.sum() - readings.sum(reading => reading.progress)
+  claim every task, now in owed { now == (old owed)[task] - made_by(task, readings) }
+
+  for at, reading in readings {
+    invariant every task, now in owed { now == (old owed)[task] - made_by(task, readings[..at]) }
+
+    owed[reading.task] -= reading.progress
+  }
+}
+
+spec fn equal_share(carried: Int, ready: [Bool], readings: [Reading]) -> Int {
+  (carried + readings.sum(reading => reading.progress)) / max(ready.count(is_ready => is_ready), 1)
+}
+
+spec fn made_by(task: Int, readings: [Reading]) -> Int {
+  readings.sum(reading => if reading.task == task { reading.progress } else { 0 })
+}
