@@ -6,6 +6,7 @@ pub data Seat {
   task: Task?,
   kind: Kind,
   is_due: Bool = false,  // It has to run in this round, to keep the promise.
+  owed: Int = 0,
 }
 
 pub const empty_seat = Seat { task: none, kind: idle }
@@ -39,6 +40,16 @@ pub fn Plan.pair(self, core: Size) -> Pair {
 }
 
 pub fn Plan.pairs(self) -> List<Pair> { List.filled_by(@cores, core => @pair(core)) }
+
+// Says, for each of `task_count` tasks, whether it's left waiting.
+pub fn Plan.on_bench(self, task_count: Size) -> List<Bool> {
+  var is_waiting = List.filled(task_count, false)
+  for seat in @seats[@threads()..] {
+    if seat.task is some(task) { is_waiting[task] = true }
+  }
+
+  is_waiting
+}
 
 // The estimated progress of all the cores together.
 pub spec fn Plan.total(self, rates: Rates) -> Int { total_below(@seats, @cores, rates, @cores) }

@@ -1,0 +1,90 @@
+import random
+import ./arbitrary { Arbitrary }
+import ./machine
+import ./trial { Score, Trial }
+
+fn random_settings(edit rng: random.Rng) -> Settings {
+  (tasks, cores) = (rng.between(1, 24), rng.between(1, 6))
+  Settings { tasks, cores, promise: turns.shortest_promise(tasks, cores) + rng.below(3) }
+}
+
+// Makes up counters for these pairs. Task 0 ruins every partner, and is never owed anything.
+fn hostile_readings(edit rng: random.Rng, pairs: [Pair]) -> List<Reading> {
+  var readings = List<Reading>()
+  for pair in pairs {
+    for (own, partner) in [(pair.first, pair.second), (pair.second, pair.first)] {
+      task = own else continue
+      progress = if task == 0 { 1000 } else if partner == 0 { 0 } else { rng.below(1001) }
+      memory = if task == 0 { 100 } else { rng.below(70) }
+      readings.push(Reading { task, partner, progress, memory, vector: rng.below(50) })
+    }
+  }
+
+  readings
+}
+
+test "whatever the counters say, ready tasks run in time, and each on one thread" (seed: Int) {
+  var rng = random.new(seed)
+  settings = random_settings(edit rng)
+  block_chance = 0.2 * F64(rng.below(5))
+  var scheduler = Scheduler(settings), last_served = List.filled(settings.tasks, 0)
+  for round in 1..=40 {
+    ready = List.filled_by(settings.tasks, _ => not rng.chance(block_chance))
+    pairs = scheduler.choose(ready)
+    expect pairs.size == settings.cores
+    readings = hostile_readings(edit rng, pairs)
+    for task, is_ready in ready {
+      threads = readings.count(reading => reading.task == task)
+      expect threads <= Int(is_ready)
+      if threads == 1 or not is_ready { last_served[task] = round }
+      expect round - last_served[task] < settings.promise
+    }
+
+    scheduler.observe(ready, readings)
+  }
+}
+
+test "the counters so far, with no machine behind them, give the same decisions" (seed: Int) {
+  var rng = random.new(seed)
+  settings = random_settings(edit rng)
+  var real = machine.Machine(settings.tasks, 4, seed), scheduler = Scheduler(settings)
+  recording = List.filled_by(30, _ => {
+    ready = real.ready()
+    pairs = scheduler.choose(ready)
+    readings = real.run(pairs)
+    scheduler.observe(ready, readings)
+    (ready, pairs, readings)
+  })
+
+  var replayed = Scheduler(settings)
+  for (ready, pairs, readings) in recording {
+    expect replayed.choose(ready) == pairs
+    replayed.observe(ready, readings)
+  }
+}
+
+test "a reading is filed under the phase that it shows" {
+  var scheduler = Scheduler(Settings { tasks: 2, cores: 1, promise: 1 })
+  for (memory, progress) in [(0, 900), (100, 400)] {
+    _ = scheduler.choose([true; 2])
+    scheduler.observe([true; 2], [
+      Reading { task: 0, partner: 1, progress, memory: 0, vector: 100 },
+      Reading { task: 1, partner: 0, progress: 700, memory, vector: 0 },
+    ])
+  }
+
+  expect scheduler.kinds == [3, 12]
+  expect (scheduler.rates.beside(3, 0), scheduler.rates.beside(3, 12)) == (900, 400)
+}
+
+fn score_of<P: Policy>(take policy: P, tasks: Count, seed: Int) -> Score {
+  var trial = Trial(tasks, 40, seed)
+  for _ in 0..1000 { _ = trial.play(edit policy) }
+  trial.score
+}
+
+test "learned pairing beats arbitrary pairing" {
+  seed = each(1..=3)
+  learned = score_of(Scheduler(Settings { tasks: 14, cores: 4, promise: 4 }), 14, seed)
+  expect learned.progress > score_of(Arbitrary(4, seed), 14, seed).progress
+}
