@@ -19,6 +19,12 @@ pub fn kind_of(memory: Percent, vector: Percent) -> Kind {
 
 fn level_of(share: Percent) -> Int { share * levels / 101 }
 
+pub fn name_of(kind: Kind) -> Text {
+  require kind < unmeasured
+
+  "m{kind / levels}v{kind % levels}"
+}
+
 // Until it's observed, a pair is taken to be no better than two tasks that take turns.
 const first_guess = full_speed / 2
 

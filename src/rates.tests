@@ -2,6 +2,7 @@ expect kind_of(0, 25) == 0
 expect kind_of(0, 26) == 1
 expect kind_of(88, 10) == 12
 expect kind_of(100, 100) == 15
+expect name_of(kind_of(88, 30)) == "m3v1"
 
 test "a new table knows only what a core to oneself is worth" {
   rates = Rates()

@@ -1,5 +1,5 @@
 // Runs a policy on a machine, and scores it from the counters, without asking the policy.
-import ./hardware { Count, Policy, Reading, Rounds }
+import ./hardware { Count, Pair, Policy, Reading, Rounds }
 import ./machine { Machine }
 
 pub type Trial { machine: Machine, pub readonly score: Score }
@@ -8,13 +8,15 @@ pub fn Trial.new(tasks: Count, phase_rounds: Rounds, seed: Int) -> Trial {
   Trial { machine: Machine(tasks, phase_rounds, seed), score: Score(tasks) }
 }
 
-// Plays one round, and returns its counters.
-pub fn Trial.play<P: Policy>(edit self, edit policy: P) -> List<Reading> uses nothing {
+pub data Round { pairs: List<Pair>, readings: List<Reading> }
+
+pub fn Trial.play<P: Policy>(edit self, edit policy: P) -> Round uses nothing {
   ready = @machine.ready()
-  readings = @machine.run(policy.choose(ready))
+  pairs = policy.choose(ready)
+  readings = @machine.run(pairs)
   policy.observe(ready, readings)
   @score.add(ready, readings)
-  readings
+  Round { pairs, readings }
 }
 
 type TaskScore {

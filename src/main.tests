@@ -1,0 +1,40 @@
+import server/scenarios { CommandResult, run_command }
+
+fn with_tool(scene: fn()) { scenarios.run(main, autostart: false, scene) }
+
+test "one task has nothing to learn, and nothing to gain" with scenarios {
+  with_tool(() => {
+    output = run_command("--tasks 1 --cores 2 --rounds 1").stdout
+    expect output.contains("   0  basecall-0  m0v1  100%  (idle)")
+    expect output.contains("Nothing, since no two tasks shared a core.\n")
+    expect output.contains("learned          1.00        0.0             0\n")
+    expect output.contains("Throughput: +0.0% against arbitrary pairing\n")
+  })
+}
+
+test "the seed decides the run" with scenarios {
+  with_tool(() => {
+    first = run_command("--rounds 20 --seed 5")
+    expect first.exit_code == 0
+    expect first == run_command("--rounds 20 --seed 5")
+    expect first != run_command("--rounds 20 --seed 6")
+  })
+}
+
+test "a promise that can't be kept is refused" with scenarios {
+  with_tool(() => {
+    refused = run_command("--tasks 17 --promise 2")
+    expect refused is CommandResult { exit_code: 2, stdout: "", .. }
+    expect refused.stderr.contains("--promise has to be at least 3")
+    expect run_command("--tasks 16 --promise 2 --rounds 5").stdout.contains("within 2 rounds")
+  })
+}
+
+test "a number that's out of range is refused" with scenarios {
+  option = each("--tasks", "--cores", "--rounds", "--promise", "--phase")
+  value = each("0", "1000000001")
+  with_tool(() => {
+    refused = run_command("{option} {value}")
+    expect refused.exit_code == 2 and refused.stderr.contains(option)
+  })
+}
