@@ -1,6 +1,6 @@
 // The baseline: ready tasks take turns, and are paired at random.
 import random
-import ./hardware { Count, Pair, Policy, Reading, Task }
+import ./hardware { Choice, Count, Pair, Policy, Reading, Task }
 
 pub type Arbitrary { cores: Count, rng: random.Rng, next_task: Size = 0 }
 
@@ -9,7 +9,7 @@ pub fn Arbitrary.new(cores: Count, seed: Int) -> Arbitrary {
 }
 
 pub Arbitrary is Policy {
-  fn choose(edit self, ready: [Bool]) -> List<Pair> {
+  fn choose(edit self, ready: [Bool]) -> Choice {
     var chosen = List<Task>()
     for _ in 0..ready.size {
       if chosen.size == 2 * @cores { break }
@@ -19,10 +19,12 @@ pub Arbitrary is Policy {
 
     // Every core gets one task before any gets two, as it would from an ordinary scheduler.
     @rng.shuffle(edit chosen)
-    List.filled_by(@cores, core => Pair {
+    pairs = List.filled_by(@cores, core => Pair {
       first: chosen.get(core),
       second: chosen.get(@cores + core),
     })
+
+    Choice { pairs }
   }
 
   fn observe(edit self, _ready: [Bool], _readings: [Reading]) {}

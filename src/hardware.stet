@@ -17,8 +17,16 @@ pub const full_speed = 1000
 pub type Progress = Int where 0 <= it <= full_speed
 pub type Percent = Int where 0 <= it <= 100
 
+// Why a core has the pair that it has.
+pub type Purpose = throughput | sampling
+
 // What a core's two threads run for a round. A thread with none is idle.
-pub data Pair { first: Task?, second: Task? }
+pub data Pair { first: Task?, second: Task?, purpose: Purpose = :throughput }
+
+pub data Choice {
+  pairs: List<Pair>,          // There's one for each core.
+  given_up: List<Pair> = [],  // What the cores that are sampling would have run otherwise.
+}
 
 // One thread's counters, after a round.
 pub data Reading {
@@ -31,8 +39,8 @@ pub data Reading {
 
 // A way of pairing tasks. It's told nothing but these arguments.
 pub trait Policy {
-  // Returns a pair for each core. `ready` says, for each task, whether it can run.
-  choose(edit self, ready: [Bool]) -> List<Pair>
+  // `ready` says, for each task, whether it can run.
+  choose(edit self, ready: [Bool]) -> Choice
 
   // Takes in the counters of the round that it last chose.
   observe(edit self, ready: [Bool], readings: [Reading])

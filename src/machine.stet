@@ -52,6 +52,15 @@ pub fn Machine.run(edit self, pairs: [Pair]) -> List<Reading> {
   readings
 }
 
+// Returns the progress that this pair would make in the coming round, apart from noise. This is the
+// hidden truth, so package.stet keeps it from everything but the code that scores a trial.
+pub fn Machine.true_progress(self, pair: Pair) -> Int {
+  var progress = 0
+  if pair.first is some(task) { progress += @mean_speed(task, pair.second) }
+  if pair.second is some(task) { progress += @mean_speed(task, pair.first) }
+  progress
+}
+
 fn Machine.mean_speed(self, task: Task, partner: Task?) -> Progress {
   other = partner else return full_speed
   workload.speed_beside(@workers[task].demand, @workers[other].demand)

@@ -13,8 +13,10 @@ data Options {
   cores: Count = 4,  // how many cores, each with two threads
   rounds: Rounds = 2000,  // how many rounds to run
   promise: Rounds?,  // run every ready task within N rounds (default: twice the fewest possible)
+  // sample a pairing that has been unseen for N rounds
+  resample: Rounds = scheduler.default_resample,
   phase: Rounds = 40,  // how many rounds of work a phase has, on average
-  seed: Int = 1,  // the same seed gives the same run
+  seed: Int = 1,       // the same seed gives the same run
 }
 
 Options is cli.Cli
@@ -29,7 +31,7 @@ fn settings_for(options: Options) -> Settings {
     )
   }
 
-  Settings { tasks: options.tasks, cores: options.cores, promise }
+  Settings { tasks: options.tasks, cores: options.cores, promise, resample: options.resample }
 }
 
 fn main() -> u8 {

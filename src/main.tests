@@ -9,6 +9,7 @@ test "one task has nothing to learn, and nothing to gain" with scenarios {
     expect output.contains("Nothing, since no two tasks shared a core.\n")
     expect output.contains("learned          1.00        0.0             0\n")
     expect output.contains("Throughput: +0.0% against arbitrary pairing\n")
+    expect output.contains("Sampling: 0 of 2 core-rounds, at a cost of 0.00% of the throughput\n")
   })
 }
 

@@ -14,7 +14,7 @@ pub fn swap_between_cores(edit plan: Plan, rates: Rates) {
   var unsettled = List.filled_by(plan.cores, core => core), settled = Settled(plan.cores)
   while unsettled.pop() is some(core) {
     if best_swap(plan, rates, core, settled.leaders) is some(other) {
-      other_core = min(other, plan.sibling(other))
+      other_core = plan.core_of(other)
       settled.remove_leader(group_of(plan, other_core))
       plan.swap_for_throughput(rates, core, other)
       unsettled.extend([core, other_core])

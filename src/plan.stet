@@ -1,5 +1,5 @@
-// One round's seating. After it's made, it changes only by swapping two seats.
-import ./hardware { Count, Pair, Task }
+// One round's seating. After it's made, a task can move only by swapping seats.
+import ./hardware { Count, Pair, Purpose, Task }
 import ./rates { Kind, Rates, idle }
 
 pub data Seat {
@@ -13,15 +13,19 @@ pub const empty_seat = Seat { task: none, kind: idle }
 
 // The first 2 * cores seats are the threads, and the rest are the bench, where ready tasks wait.
 // The threads are folded in half, so core 0 has the first and the last of them.
-pub type Plan { pub readonly cores: Count, pub readonly seats: List<Seat> }
-  claim @seats.size >= 2 * @cores
+pub type Plan {
+  pub readonly cores: Count,
+  pub readonly seats: List<Seat>,
+  pub readonly purposes: List<Purpose>,
+}
+  claim @seats.size >= 2 * @cores and @purposes.size == @cores
   claim every at in 2 * @cores..@seats.size { not @seats[at].is_due }
 
 pub fn Plan.new(cores: Count, take seats: List<Seat>) -> Plan {
   proved require seats.size >= 2 * cores
   proved require every at in 2 * cores..seats.size { not seats[at].is_due }
 
-  Plan { cores, seats }
+  Plan { cores, seats, purposes: List.filled(cores, Purpose.throughput) }
 }
 
 pub fn Plan.threads(self) -> Size { 2 * @cores }
@@ -33,10 +37,12 @@ pub fn Plan.sibling(self, thread: Size) -> Size {
   @threads() - 1 - thread
 }
 
+pub fn Plan.core_of(self, thread: Size) -> Size { min(thread, @sibling(thread)) }
+
 pub fn Plan.partner_kind(self, thread: Size) -> Kind { @seats[@sibling(thread)].kind }
 
 pub fn Plan.pair(self, core: Size) -> Pair {
-  Pair { first: @seats[core].task, second: @seats[@sibling(core)].task }
+  Pair { first: @seats[core].task, second: @seats[@sibling(core)].task, purpose: @purposes[core] }
 }
 
 pub fn Plan.pairs(self) -> List<Pair> { List.filled_by(@cores, core => @pair(core)) }
@@ -88,6 +94,23 @@ pub fn Plan.swap_for_throughput(edit self, rates: Rates, thread: Size, other: Si
   spec before = self
   @seats.swap(thread, other)
   proof swap_changes_two_cores(before, @seats, rates, thread, other, @cores)
+}
+
+// Sets this thread's core aside for something other than throughput.
+pub fn Plan.reserve(edit self, thread: Size, purpose: Purpose) {
+  @purposes[@core_of(thread)] = purpose
+}
+
+pub fn Plan.is_reserved(self, at: Size) -> Bool {
+  at < @threads() and @purposes[@core_of(at)] is not :throughput
+}
+
+// This swap may lower the estimated total, so the core has to say what it's for.
+pub fn Plan.swap_onto_reserved(edit self, thread: Size, other: Size) {
+  proved require @can_swap(thread, other) and @is_reserved(thread)
+  claim @is_reseating_of(old self)
+
+  @seats.swap(thread, other)
 }
 
 pub spec fn Plan.is_reseating_of(self, before: Plan) -> Bool {

@@ -20,7 +20,7 @@ pub fn summary(comparison: Comparison, last: Round) -> Text {
 
 fn pairs_table(scheduler: Scheduler, round: Round) -> Text {
   speeds = Map.of(round.readings, reading => (reading.task, reading.progress))
-  var rows: List<List<Text>> = [["core", "thread 0", "", "", "thread 1", "", ""]]
+  var rows: List<List<Text>> = [["core", "thread 0", "", "", "thread 1", "", "", "chosen for"]]
   for core, pair in round.pairs {
     var row: List<Text> = ["{core}"]
     for thread in [pair.first, pair.second] {
@@ -32,6 +32,7 @@ fn pairs_table(scheduler: Scheduler, round: Round) -> Text {
       }
     }
 
+    row.push(pair.purpose.name)
     rows.push(row)
   }
 
@@ -74,7 +75,13 @@ fn results(comparison: Comparison) -> Text {
   promise = comparison.scheduler.settings.promise
   unicode.format_table(rows, [:left, :right, :right, :right])
     + "\nThroughput: {sign}{percent(gain, baseline.progress)} against arbitrary pairing\n"
+    + sampling_line(learned, comparison.rounds * comparison.scheduler.settings.cores)
     + "Promise: every ready task runs within {promise.with_noun("round", "rounds")}\n"
+}
+
+fn sampling_line(score: Score, core_rounds: Int) -> Text {
+  "Sampling: {score.sampling_core_rounds} of {core_rounds} core-rounds, "
+    + "at a cost of {percent(score.sampling_cost, score.progress, places: 2)} of the throughput\n"
 }
 
 fn score_row(name: Str, score: Score, rounds: Size) -> List<Text> {

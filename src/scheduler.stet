@@ -1,16 +1,20 @@
 // The learning scheduler. All that it knows of the tasks comes from the readings that it's given.
 import ./fairness
-import ./hardware { Count, Pair, Policy, Reading, Rounds, Task }
+import ./hardware { Choice, Count, Policy, Reading, Rounds, Task }
 import ./ledger { Ledger }
 import ./matching
 import ./plan { Plan, Seat }
 import ./rates { Kind, Rates }
+import ./sampling
 import ./turns { Turns }
+
+pub const default_resample = 400
 
 pub data Settings {
   tasks: Count,
   cores: Count,
   promise: Rounds,  // A task that stays ready runs at least once in any this many rounds.
+  resample: Rounds = default_resample,  // A reading is stale after this many rounds.
 } where promise >= turns.shortest_promise(tasks, cores)
 
 pub type Scheduler {
@@ -35,7 +39,7 @@ pub fn Scheduler.new(settings: Settings) -> Scheduler {
 }
 
 pub Scheduler is Policy {
-  fn choose(edit self, ready: [Bool]) -> List<Pair> { @next_round(ready) }
+  fn choose(edit self, ready: [Bool]) -> Choice { @next_round(ready) }
 
   fn observe(edit self, ready: [Bool], readings: [Reading]) {
     @rounds_observed += 1
@@ -53,13 +57,14 @@ pub Scheduler is Policy {
   }
 }
 
-fn Scheduler.next_round(edit self, ready: [Bool]) -> List<Pair> {
+fn Scheduler.next_round(edit self, ready: [Bool]) -> Choice {
   require ready.size == @turns.waited.size
 
   var plan = @line_up(ready)
   matching.swap_between_cores(edit plan, @rates)
+  given_up = sampling.take_sample(edit plan, @rates, @rounds_observed + 1, @settings.resample)
   @turns.advance(plan.on_bench(ready.size))
-  plan.pairs()
+  Choice { pairs: plan.pairs(), given_up }
 }
 
 fn Scheduler.line_up(self, ready: [Bool]) -> Plan {

@@ -1,11 +1,17 @@
 import random
 import ./arbitrary { Arbitrary }
+import ./hardware { Pair }
 import ./machine
 import ./trial { Score, Trial }
 
 fn random_settings(edit rng: random.Rng) -> Settings {
   (tasks, cores) = (rng.between(1, 24), rng.between(1, 6))
-  Settings { tasks, cores, promise: turns.shortest_promise(tasks, cores) + rng.below(3) }
+  Settings {
+    tasks,
+    cores,
+    promise: turns.shortest_promise(tasks, cores) + rng.below(3),
+    resample: rng.between(1, 20),
+  }
 }
 
 // Makes up counters for these pairs. Task 0 ruins every partner, and is never owed anything.
@@ -30,7 +36,7 @@ test "whatever the counters say, ready tasks run in time, and each on one thread
   var scheduler = Scheduler(settings), last_served = List.filled(settings.tasks, 0)
   for round in 1..=40 {
     ready = List.filled_by(settings.tasks, _ => not rng.chance(block_chance))
-    pairs = scheduler.choose(ready)
+    pairs = scheduler.choose(ready).pairs
     expect pairs.size == settings.cores
     readings = hostile_readings(edit rng, pairs)
     for task, is_ready in ready {
@@ -50,7 +56,7 @@ test "the counters so far, with no machine behind them, give the same decisions"
   var real = machine.Machine(settings.tasks, 4, seed), scheduler = Scheduler(settings)
   recording = List.filled_by(30, _ => {
     ready = real.ready()
-    pairs = scheduler.choose(ready)
+    pairs = scheduler.choose(ready).pairs
     readings = real.run(pairs)
     scheduler.observe(ready, readings)
     (ready, pairs, readings)
@@ -58,7 +64,7 @@ test "the counters so far, with no machine behind them, give the same decisions"
 
   var replayed = Scheduler(settings)
   for (ready, pairs, readings) in recording {
-    expect replayed.choose(ready) == pairs
+    expect replayed.choose(ready).pairs == pairs
     replayed.observe(ready, readings)
   }
 }

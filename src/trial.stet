@@ -1,5 +1,5 @@
-// Runs a policy on a machine, and scores it from the counters, without asking the policy.
-import ./hardware { Count, Pair, Policy, Reading, Rounds }
+// Runs a policy on a machine, and scores it by what really happened, and not by its estimates.
+import ./hardware { Choice, Count, Pair, Policy, Reading, Rounds }
 import ./machine { Machine }
 
 pub type Trial { machine: Machine, pub readonly score: Score }
@@ -12,11 +12,12 @@ pub data Round { pairs: List<Pair>, readings: List<Reading> }
 
 pub fn Trial.play<P: Policy>(edit self, edit policy: P) -> Round uses nothing {
   ready = @machine.ready()
-  pairs = policy.choose(ready)
-  readings = @machine.run(pairs)
+  choice = policy.choose(ready)
+  @score.charge_sampling(choice, @machine)
+  readings = @machine.run(choice.pairs)
   policy.observe(ready, readings)
   @score.add(ready, readings)
-  Round { pairs, readings }
+  Round { pairs: choice.pairs, readings }
 }
 
 type TaskScore {
@@ -31,9 +32,22 @@ pub type Score {
   pub readonly longest_wait: Int = 0,
   // The furthest that any task has been behind an equal share of the progress.
   pub readonly worst_lag: F64 = 0.0,
+  pub readonly sampling_core_rounds: Int = 0,
+  // How much more progress those cores would have made with the pairs that they gave up.
+  pub readonly sampling_cost: Int = 0,
 }
 
 fn Score.new(tasks: Count) -> Score { Score { tasks: List.filled(tasks, TaskScore {}) } }
+
+fn Score.charge_sampling(edit self, choice: Choice, truth: Machine) {
+  for pair in choice.given_up { @sampling_cost += truth.true_progress(pair) }
+  for pair in choice.pairs {
+    if pair.purpose is :sampling {
+      @sampling_core_rounds += 1
+      @sampling_cost -= truth.true_progress(pair)
+    }
+  }
+}
 
 fn Score.add(edit self, ready: [Bool], readings: [Reading]) {
   progress = readings.sum(reading => reading.progress)

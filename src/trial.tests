@@ -23,3 +23,23 @@ test "equal turns don't give equal progress" {
   expect trial.score.longest_wait == 1
   expect trial.score.worst_lag > 30_000.0
 }
+
+test "a sample costs what the pairs that it replaced would have made, less its own progress" {
+  truth = Machine(4, 40, 1)
+  sampled = Pair { first: 0, second: 1, purpose: :sampling }
+  choice = Choice {
+    pairs: [
+      sampled,
+      Pair { first: none, second: none, purpose: :sampling },
+      Pair { first: 2, second: 3 },
+    ],
+    given_up: [Pair { first: 0, second: none }, Pair { first: none, second: 1 }],
+  }
+
+  var score = Score(4), ran = copy truth
+  score.charge_sampling(choice, truth)
+  observed = ran.run([sampled]).sum(reading => reading.progress)
+  expect score.sampling_core_rounds == 2
+  expect score.sampling_cost == 2000 - truth.true_progress(sampled)
+  expect (observed - truth.true_progress(sampled)).abs() <= observed / 20
+}
