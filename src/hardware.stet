@@ -18,7 +18,7 @@ pub type Progress = Int where 0 <= it <= full_speed
 pub type Percent = Int where 0 <= it <= 100
 
 // Why a core has the pair that it has.
-pub type Purpose = throughput | sampling
+pub type Purpose = throughput | sampling | fairness
 
 // What a core's two threads run for a round. A thread with none is idle.
 pub data Pair { first: Task?, second: Task?, purpose: Purpose = :throughput }

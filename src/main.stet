@@ -15,8 +15,9 @@ data Options {
   promise: Rounds?,  // run every ready task within N rounds (default: twice the fewest possible)
   // sample a pairing that has been unseen for N rounds
   resample: Rounds = scheduler.default_resample,
+  tolerance: Rounds = scheduler.default_tolerance,  // favor a task that is N rounds of work behind
   phase: Rounds = 40,  // how many rounds of work a phase has, on average
-  seed: Int = 1,       // the same seed gives the same run
+  seed: Int = 1,  // the same seed gives the same run
 }
 
 Options is cli.Cli
@@ -31,7 +32,13 @@ fn settings_for(options: Options) -> Settings {
     )
   }
 
-  Settings { tasks: options.tasks, cores: options.cores, promise, resample: options.resample }
+  Settings {
+    tasks: options.tasks,
+    cores: options.cores,
+    promise,
+    resample: options.resample,
+    tolerance: options.tolerance,
+  }
 }
 
 fn main() -> u8 {

@@ -32,7 +32,8 @@ test "a promise that can't be kept is refused" with scenarios {
 }
 
 test "a number that's out of range is refused" with scenarios {
-  option = each("--tasks", "--cores", "--rounds", "--promise", "--phase")
+  option =
+    each("--tasks", "--cores", "--rounds", "--promise", "--phase", "--resample", "--tolerance")
   value = each("0", "1000000001")
   with_tool(() => {
     refused = run_command("{option} {value}")

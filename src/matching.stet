@@ -2,7 +2,7 @@
 import ./plan { Plan }
 import ./rates { Rates, kind_count }
 
-// Swaps partners between cores until no such swap would raise the estimated total.
+// Swaps partners between unreserved cores until no such swap would raise the estimated total.
 //
 // No two settled cores can gain from a swap. Each unsettled core either joins them, or swaps with
 // one and unsettles it. Cores with the same two kinds are interchangeable, so only one of each
@@ -12,6 +12,7 @@ pub fn swap_between_cores(edit plan: Plan, rates: Rates) {
   claim plan == old plan or plan.total(rates) > (old plan).total(rates)
 
   var unsettled = List.filled_by(plan.cores, core => core), settled = Settled(plan.cores)
+  unsettled.retain(core => not plan.is_reserved(core))
   while unsettled.pop() is some(core) {
     if best_swap(plan, rates, core, settled.leaders) is some(other) {
       other_core = plan.core_of(other)

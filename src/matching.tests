@@ -16,6 +16,14 @@ test "a tie isn't worth a swap" {
   expect plan.seats == seats
 }
 
+test "a reserved core keeps its pair" {
+  seats = seats_of([calculating, waiting, waiting, calculating])
+  var plan = Plan(2, seats)
+  plan.reserve(each(0..4), :fairness)
+  swap_between_cores(edit plan, known_rates())
+  expect plan.seats == seats
+}
+
 test "no swap between cores is left that would raise the total" (seed: Int) {
   var rng = random.new(seed), plan = random_plan(edit rng)
   rates = random_rates(edit rng)

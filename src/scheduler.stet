@@ -9,12 +9,15 @@ import ./sampling
 import ./turns { Turns }
 
 pub const default_resample = 400
+pub const default_tolerance = 5
 
 pub data Settings {
   tasks: Count,
   cores: Count,
   promise: Rounds,  // A task that stays ready runs at least once in any this many rounds.
   resample: Rounds = default_resample,  // A reading is stale after this many rounds.
+  // How far behind a task may fall, in rounds at full speed.
+  tolerance: Rounds = default_tolerance,
 } where promise >= turns.shortest_promise(tasks, cores)
 
 pub type Scheduler {
@@ -61,6 +64,7 @@ fn Scheduler.next_round(edit self, ready: [Bool]) -> Choice {
   require ready.size == @turns.waited.size
 
   var plan = @line_up(ready)
+  fairness.give_gentle_partners(edit plan, @rates, @settings.tolerance)
   matching.swap_between_cores(edit plan, @rates)
   given_up = sampling.take_sample(edit plan, @rates, @rounds_observed + 1, @settings.resample)
   @turns.advance(plan.on_bench(ready.size))
@@ -71,7 +75,7 @@ fn Scheduler.line_up(self, ready: [Bool]) -> Plan {
   due_count = @turns.due_count()
   due = @seats_for(@turns.queue[..due_count], ready, is_due: true)
   others = @seats_for(@turns.queue[due_count..], ready, is_due: false)
-  fairness.line_up(@turns.cores, due, others)
+  fairness.line_up(@turns.cores, @settings.tolerance, due, others)
 }
 
 fn Scheduler.seats_for(self, tasks: [Task], ready: [Bool], is_due: Bool) -> List<Seat> {

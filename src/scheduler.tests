@@ -11,6 +11,7 @@ fn random_settings(edit rng: random.Rng) -> Settings {
     cores,
     promise: turns.shortest_promise(tasks, cores) + rng.below(3),
     resample: rng.between(1, 20),
+    tolerance: rng.between(1, 3),
   }
 }
 
@@ -93,4 +94,12 @@ test "learned pairing beats arbitrary pairing" {
   seed = each(1..=3)
   learned = score_of(Scheduler(Settings { tasks: 14, cores: 4, promise: 4 }), 14, seed)
   expect learned.progress > score_of(Arbitrary(4, seed), 14, seed).progress
+}
+
+test "unfair slowdown is made up, even when there are threads for all" {
+  (tasks, cores) = each((7, 1), (7, 4), (8, 4), (14, 4))
+  promise = 2 * turns.shortest_promise(tasks, cores)
+  expect score_of(Scheduler(Settings { tasks, cores, promise, tolerance: 3 }), tasks, 1).worst_lag
+    < 7000.0
+  expect score_of(Arbitrary(cores, 1), tasks, 1).worst_lag > 20_000.0
 }
