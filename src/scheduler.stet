@@ -1,4 +1,5 @@
 // The learning scheduler. All that it knows of the tasks comes from the readings that it's given.
+import ./bench
 import ./fairness
 import ./hardware { Choice, Count, Policy, Reading, Rounds, Task }
 import ./ledger { Ledger }
@@ -66,6 +67,7 @@ fn Scheduler.next_round(edit self, ready: [Bool]) -> Choice {
   var plan = @line_up(ready)
   fairness.give_gentle_partners(edit plan, @rates, @settings.tolerance)
   matching.swap_between_cores(edit plan, @rates)
+  bench.bring_in_partners(edit plan, @rates, @settings.tolerance)
   given_up = sampling.take_sample(edit plan, @rates, @rounds_observed + 1, @settings.resample)
   @turns.advance(plan.on_bench(ready.size))
   Choice { pairs: plan.pairs(), given_up }

@@ -92,8 +92,10 @@ fn score_of<P: Policy>(take policy: P, tasks: Count, seed: Int) -> Score {
 
 test "learned pairing beats arbitrary pairing" {
   seed = each(1..=3)
-  learned = score_of(Scheduler(Settings { tasks: 14, cores: 4, promise: 4 }), 14, seed)
-  expect learned.progress > score_of(Arbitrary(4, seed), 14, seed).progress
+  (tasks, cores, promise, least_percent) = each((7, 1, 8, 100), (14, 4, 4, 104), (8, 4, 2, 107))
+  learned = score_of(Scheduler(Settings { tasks, cores, promise }), tasks, seed)
+  baseline = score_of(Arbitrary(cores, seed), tasks, seed)
+  expect learned.progress * 100 > baseline.progress * least_percent
 }
 
 test "unfair slowdown is made up, even when there are threads for all" {
