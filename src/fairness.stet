@@ -1,8 +1,8 @@
 // Makes up unfair slowdown, by the cheapest remedy first. Tasks that are owed the most get the
 // threads. One that's behind by more than the tolerance also gets a gentle partner, and at twice
 // the tolerance, a core to itself.
-import ./hardware { Count, Rounds, full_speed }
-import ./plan { Plan, Seat, empty_seat }
+import ./hardware { Count, Rounds, Task, full_speed }
+import ./plan { Plan, Seat, empty_seat, seats_held }
 import ./rates { Kind, Rates, kind_count }
 
 pub fn is_far_behind(seat: Seat, tolerance: Rounds) -> Bool { seat.owed > tolerance * full_speed }
@@ -19,14 +19,19 @@ pub fn line_up(
 ) -> Plan {
   proved require due.size <= 2 * cores and every seat in others { not seat.is_due }
   claim result.cores == cores
-  claim every seat: Seat {
-    seat == empty_seat
-      or result.seats.count_of(seat) == (old due).count_of(seat) + (old others).count_of(seat)
+  claim every task: Task {
+    seats_held(result.seats, task) == seats_held(old due, task) + seats_held(old others, task)
+  }
+
+  claim every seat in result.seats {
+    seat == empty_seat or (old due).has(seat) or (old others).has(seat)
   }
 
   others.sort_by_int(seat => -seat.owed)
   var room = 2 * cores - due.size - due.count(seat => deserves_core(seat, tolerance)), admitted = 0
   while room > 0 and admitted < others.size {
+    invariant due.size + admitted + max(room, 0) <= 2 * cores
+
     room -= if deserves_core(others[admitted], tolerance) { 2 } else { 1 }
     admitted += 1
   }

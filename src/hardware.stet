@@ -23,6 +23,11 @@ pub type Purpose = throughput | sampling | fairness
 // What a core's two threads run for a round. A thread with none is idle.
 pub data Pair { first: Task?, second: Task?, purpose: Purpose = :throughput }
 
+// On how many threads these pairs run a task.
+pub spec fn threads_given(pairs: [Pair], task: Task) -> Int {
+  pairs.sum(pair => Int(pair.first == task) + Int(pair.second == task))
+}
+
 pub data Choice {
   pairs: List<Pair>,          // There's one for each core.
   given_up: List<Pair> = [],  // What the cores that are sampling would have run otherwise.

@@ -12,12 +12,13 @@ data Options {
   tasks: Count = 14,  // how many tasks the pipeline has
   cores: Count = 4,  // how many cores, each with two threads
   rounds: Rounds = 2000,  // how many rounds to run
-  promise: Rounds?,  // run every ready task within N rounds (default: twice the fewest possible)
+  promise: Rounds?,  // run each ready task within N rounds, by default twice the fewest possible
   // sample a pairing that has been unseen for N rounds
   resample: Rounds = scheduler.default_resample,
   tolerance: Rounds = scheduler.default_tolerance,  // favor a task that is N rounds of work behind
   phase: Rounds = 40,  // how many rounds of work a phase has, on average
   seed: Int = 1,  // the same seed gives the same run
+  trace: Bool,  // print the pairs of every round
 }
 
 Options is cli.Cli
@@ -49,6 +50,7 @@ fn main() -> u8 {
   io.with_stdout(
     print => for number in 1..=options.rounds {
       round = comparison.play()
+      if options.trace { print(report.trace_line(number, round.pairs)) }
       if number == options.rounds { print(report.summary(comparison, round)) }
     }
   )

@@ -40,3 +40,21 @@ test "a number that's out of range is refused" with scenarios {
     expect refused.exit_code == 2 and refused.stderr.contains(option)
   })
 }
+
+test "the trace bears out the reported waits and samples" with scenarios {
+  with_tool(() => {
+    // Phases this long keep every task ready.
+    output =
+      run_command("--tasks 9 --cores 2 --promise 3 --rounds 40 --phase 100000 --trace").stdout
+    rounds = output.lines().filter(line => line.starts_with("round "))
+    expect rounds.size == 40
+    for start in 0..=37 {
+      window = rounds[start..start + 3].join(" ") + " "
+      for task in 0..9 { expect window.contains("-{task} ") }
+    }
+
+    expect output.lines().any(line => line.starts_with("learned") and line.ends_with(" 2"))
+    samples = output.count("[sampling]")
+    expect samples > 0 and output.contains("Sampling: {samples} of 80 core-rounds")
+  })
+}

@@ -1,5 +1,5 @@
 // One round's seating. After it's made, a task can move only by swapping seats.
-import ./hardware { Count, Pair, Purpose, Task }
+import ./hardware { Count, Pair, Purpose, Task, threads_given }
 import ./rates { Kind, Rates, idle }
 
 pub data Seat {
@@ -10,6 +10,8 @@ pub data Seat {
 }
 
 pub const empty_seat = Seat { task: none, kind: idle }
+
+pub spec fn seats_held(seats: [Seat], task: Task) -> Int { seats.count(seat => seat.task == task) }
 
 // The first 2 * cores seats are the threads, and the rest are the bench, where ready tasks wait.
 // The threads are folded in half, so core 0 has the first and the last of them.
@@ -45,12 +47,41 @@ pub fn Plan.pair(self, core: Size) -> Pair {
   Pair { first: @seats[core].task, second: @seats[@sibling(core)].task, purpose: @purposes[core] }
 }
 
-pub fn Plan.pairs(self) -> List<Pair> { List.filled_by(@cores, core => @pair(core)) }
+pub fn Plan.pairs(self) -> List<Pair> {
+  claim result.size == @cores
+  claim every task: Task {
+    threads_given(result, task) == seats_held(@seats[..@threads()], task)
+  }
+
+  var pairs = List<Pair>()
+  pairs.reserve(@cores)
+  for core in 0..@cores {
+    invariant every task: Task {
+      threads_given(pairs, task)
+        == seats_held(@seats[..core], task)
+          + seats_held(@seats[@threads() - core..@threads()], task)
+    }
+
+    pairs.push(@pair(core))
+  }
+
+  pairs
+}
 
 // Says, for each of `task_count` tasks, whether it's left waiting.
 pub fn Plan.on_bench(self, task_count: Size) -> List<Bool> {
+  claim result.size == task_count
+  claim every task: Task {
+    task >= task_count or result[task] == (seats_held(@seats[@threads()..], task) > 0)
+  }
+
   var is_waiting = List.filled(task_count, false)
-  for seat in @seats[@threads()..] {
+  bench = @seats[@threads()..]
+  for at, seat in bench {
+    invariant every task: Task {
+      task >= task_count or is_waiting[task] == (seats_held(bench[..at], task) > 0)
+    }
+
     if seat.task is some(task) { is_waiting[task] = true }
   }
 

@@ -1,11 +1,20 @@
 // Words the results.
 import unicode
 import ./comparison { Comparison }
-import ./hardware { Task, full_speed }
+import ./hardware { Pair, Task, full_speed }
 import ./rates { Kind, Rates }
 import ./scheduler { Scheduler }
 import ./trial { Round, Score }
 import ./workload
+
+pub fn trace_line(round: Int, pairs: [Pair]) -> Text {
+  "round {round}: {pairs.map(pair_text).join(" | ")}\n"
+}
+
+fn pair_text(pair: Pair) -> Text {
+  names = "{thread_name(pair.first)} + {thread_name(pair.second)}"
+  if pair.purpose is :throughput { names } else { "{names} [{pair.purpose.name}]" }
+}
 
 pub fn summary(comparison: Comparison, last: Round) -> Text {
   [
