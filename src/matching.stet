@@ -1,6 +1,6 @@
 // Raises a plan's estimated total by swapping partners.
 import ./plan { Plan }
-import ./rates { Rates, kind_count }
+import ./rates { Rates, kind_count, max_together }
 
 // Swaps partners between unreserved cores until no such swap would raise the estimated total.
 //
@@ -8,12 +8,15 @@ import ./rates { Rates, kind_count }
 // one and unsettles it. Cores with the same two kinds are interchangeable, so only one of each
 // group is tried, and the work for a core doesn't grow with the number of cores.
 pub fn swap_between_cores(edit plan: Plan, rates: Rates) {
+  claim terminates
   claim plan.is_reseating_of(old plan)
   claim plan == old plan or plan.total(rates) > (old plan).total(rates)
 
   var unsettled = List.filled_by(plan.cores, core => core), settled = Settled(plan.cores)
   unsettled.retain(core => not plan.is_reserved(core))
   while unsettled.pop() is some(core) {
+    decreases (plan.cores * max_together - plan.total(rates), unsettled.size)
+
     if best_swap(plan, rates, core, settled.leaders) is some(other) {
       other_core = plan.core_of(other)
       settled.remove_leader(group_of(plan, other_core))

@@ -1,6 +1,6 @@
 // One round's seating. After it's made, a task can move only by swapping seats.
 import ./hardware { Count, Pair, Purpose, Task, threads_given }
-import ./rates { Kind, Rates, idle }
+import ./rates { Kind, Rates, idle, max_together }
 
 pub data Seat {
   task: Task?,
@@ -92,6 +92,8 @@ pub fn Plan.on_bench(self, task_count: Size) -> List<Bool> {
 pub spec fn Plan.total(self, rates: Rates) -> Int { total_below(@seats, @cores, rates, @cores) }
 
 spec fn total_below(seats: [Seat], cores: Int, rates: Rates, end: Int) -> Int {
+  claim result <= max(end, 0) * max_together
+
   if not (0 < end <= cores and 2 * cores <= seats.size) { return 0 }
   total_below(seats, cores, rates, end - 1)
     + rates.together(seats[end - 1].kind, seats[2 * cores - end].kind)

@@ -46,6 +46,9 @@ pub fn Rates.new() -> Rates {
 // Estimates one task's progress in a round beside this partner.
 pub fn Rates.beside(self, own: Kind, partner: Kind) -> Int { @progress[own][partner] }
 
+// No two cells can add up to more than this.
+pub const max_together = 2 * Int(u16.max_value())
+
 // Estimates a whole core's progress in a round.
 pub fn Rates.together(self, a: Kind, b: Kind) -> Int { @beside(a, b) + @beside(b, a) }
 

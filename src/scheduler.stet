@@ -46,6 +46,8 @@ pub Scheduler is Policy {
   fn choose(edit self, ready: [Bool]) -> Choice { @next_round(ready) }
 
   fn observe(edit self, ready: [Bool], readings: [Reading]) {
+    claim identical(@turns, old @turns)  // No reading can put off a task's turn.
+
     @rounds_observed += 1
     @ledger.settle(ready, readings)
 
