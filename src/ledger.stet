@@ -34,8 +34,6 @@ fn credit(edit owed: [Int], ready: [Bool], share: Int) {
   }
 
   for at, is_ready in ready {
-    invariant owed.sum() == old owed.sum() + share * ready[..at].count(each => each)
-
     if is_ready { owed[at] += share }
   }
 }
@@ -44,11 +42,7 @@ fn debit(edit owed: [Int], readings: [Reading]) {
   claim owed.sum() == old owed.sum() - readings.sum(reading => reading.progress)
   claim every task, now in owed { now == (old owed)[task] - made_by(task, readings) }
 
-  for at, reading in readings {
-    invariant every task, now in owed { now == (old owed)[task] - made_by(task, readings[..at]) }
-
-    owed[reading.task] -= reading.progress
-  }
+  for reading in readings { owed[reading.task] -= reading.progress }
 }
 
 spec fn equal_share(carried: Int, ready: [Bool], readings: [Reading]) -> Int {

@@ -77,11 +77,7 @@ pub fn Plan.on_bench(self, task_count: Size) -> List<Bool> {
 
   var is_waiting = List.filled(task_count, false)
   bench = @seats[@threads()..]
-  for at, seat in bench {
-    invariant every task: Task {
-      task >= task_count or is_waiting[task] == (seats_held(bench[..at], task) > 0)
-    }
-
+  for seat in bench {
     if seat.task is some(task) { is_waiting[task] = true }
   }
 

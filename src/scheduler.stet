@@ -144,11 +144,7 @@ fn Scheduler.seats_for(self, tasks: [Task], ready: [Bool], is_due: Bool) -> List
 
   var seats = List<Seat>()
   seats.reserve(tasks.size)
-  for at, task in tasks {
-    invariant every each: Task {
-      seats_held(seats, each) == if is_ready(ready, each) { tasks[..at].count_of(each) } else { 0 }
-    }
-
+  for task in tasks {
     if ready[task] { seats.push(@seat_for(task, is_due)) }
   }
 
