@@ -41,8 +41,7 @@ fn best_line(plan: Plan, rates: Rates, tolerance: Rounds, thread: Size, heads: [
   best
 }
 
-// A linked list of the bench's seats for each kind. The bench starts with the most owed, and so do
-// they.
+// A linked list of the bench's seats for each kind, starting with the most owed.
 type Lines { heads: List<Size>, next: List<u32?> }
 
 fn Lines.new(plan: Plan) -> Lines {

@@ -5,7 +5,7 @@ import ./hardware { Count, Rounds, Task, full_speed }
 import ./plan { Plan, Seat, empty_seat, seats_held }
 import ./rates { Kind, Rates, kind_count }
 
-pub fn is_far_behind(seat: Seat, tolerance: Rounds) -> Bool { seat.owed > tolerance * full_speed }
+fn is_far_behind(seat: Seat, tolerance: Rounds) -> Bool { seat.owed > tolerance * full_speed }
 
 fn deserves_core(seat: Seat, tolerance: Rounds) -> Bool { seat.owed > 2 * tolerance * full_speed }
 

@@ -23,7 +23,9 @@ pub fn summary(comparison: Comparison, last: Round) -> Text {
     "Learned speed of each row's kind beside each column's\n"
       + "(m is waiting for memory and v is vector arithmetic, each from 0 to 3)\n"
       + rates_table(comparison.scheduler.rates),
-    results(comparison),
+    "Results over {comparison.rounds.with_noun("round", "rounds")}\n"
+      + "(a task alone does 1 unit of work a round, and lag is work behind an equal share)\n"
+      + results(comparison),
   ].join("\n")
 }
 

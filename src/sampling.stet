@@ -1,12 +1,10 @@
-// Tries pairings that the matching wouldn't choose, so that the table doesn't stay wrong about
-// them.
+// Tries pairings that the matching wouldn't choose, so that the table doesn't stay wrong.
 import ./hardware { Pair, Rounds }
 import ./plan { Plan }
 import ./rates { Kind, Rates, kind_count, unmeasured }
 
 // Makes at most one swap, to bring together the two kinds that have gone longest without a reading.
-// Kinds that have met in the last `resample` rounds don't qualify. Returns the pairs that it broke
-// up.
+// Kinds that have met in the last `resample` rounds don't qualify. Returns the pairs given up.
 pub fn take_sample(edit plan: Plan, rates: Rates, round: Rounds, resample: Rounds) -> List<Pair> {
   claim plan.is_reseating_of(old plan)
 

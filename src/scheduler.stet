@@ -1,7 +1,7 @@
 // The learning scheduler. All that it knows of the tasks comes from the readings that it's given.
 import ./bench
 import ./fairness
-import ./hardware { Choice, Count, Policy, Reading, Rounds, Task, threads_given }
+import ./hardware { Choice, Count, Pair, Policy, Reading, Rounds, Task, threads_given }
 import ./ledger { Ledger }
 import ./matching
 import ./plan { Plan, Seat, seats_held }
@@ -86,11 +86,19 @@ fn Scheduler.next_round(edit self, ready: [Bool]) -> Choice {
   fairness.give_gentle_partners(edit plan, @rates, @settings.tolerance)
   matching.swap_between_cores(edit plan, @rates)
   bench.bring_in_partners(edit plan, @rates, @settings.tolerance)
-  given_up = sampling.take_sample(edit plan, @rates, @rounds_observed + 1, @settings.resample)
+  given_up = @sample(edit plan)
   proof reseating_keeps_everyone(lined_up, plan, @turns, ready)
   proof bench_has_the_rest(plan, @turns, ready)
   @turns.advance(plan.on_bench(ready.size))
   Choice { pairs: plan.pairs(), given_up }
+}
+
+fn Scheduler.sample(self, edit plan: Plan) -> List<Pair> {
+  claim plan.is_reseating_of(old plan)
+
+  // If no core will ever have to be shared, a sample can't repay its cost.
+  if @settings.tasks <= @settings.cores { return [] }
+  sampling.take_sample(edit plan, @rates, @rounds_observed + 1, @settings.resample)
 }
 
 spec fn is_ready(ready: [Bool], task: Task) -> Bool { task < ready.size and ready[task] }
