@@ -5,6 +5,9 @@
   ready in the same rounds. Making it up can cost throughput, and fairness wins.
 - **How many rounds are promised?** The spec gives no number, so `--promise` does. The default is
   twice the fewest rounds in which the threads can serve every task.
+- **Which wins, the promise or making up a slowdown?** The promise. One with no slack, such as 16
+  tasks on 4 cores within 2 rounds, forces equal turns. Only gentler partners are then left to give,
+  and the lag of a task that's slow beside everyone keeps growing. The report shows that lag.
 - **What do the counters count?** Progress is counted in thousandths of what the task would do in a
   round with a core to itself. Real hardware would need that speed to be measured first.
 
@@ -13,6 +16,18 @@
 2. Every ready task runs within the promised number of rounds, even if it's a bad partner for everyone.
 3. A swap made to improve throughput raises the estimated total.
 4. No task runs on two threads at once, or while it isn't ready.
-5. Progress that a task loses unfairly is never forgotten, and is made up to it.
+5. Progress that a task loses unfairly is never forgotten, and is made up as far as rule 2 allows.
 6. The comparison is honest: both ways of pairing get the same tasks, phases and cores, and the
    learned throughput includes what sampling and fairness cost.
+
+## Other rules
+- "Within N rounds" counts the round in which the task runs, so the longest wait is N - 1.
+- A promise that no scheduler could keep is refused with exit code 2, as is any other bad option.
+- The options' upper limits are there to keep a run's totals within 64 bits.
+- Tasks never finish. After each four phases, a task waits for input. It isn't ready then, and earns
+  nothing, but keeps what it's owed.
+- Tasks are dealt in turn from seven programs. The seventh, kmers, is a bad partner for everyone.
+- Arbitrary pairing gives ready tasks equal turns, spreads them over the cores and pairs them at random.
+- The cost of sampling is the true progress of the pairs that samples replaced, less the samples'
+  own. The scheduler never sees it, and it's negative if the samples were the better pairs.
+- Nothing is sampled if there's a core for every task.
