@@ -54,3 +54,13 @@ pub fn plain_total(seats: [Seat], cores: Count, estimates: Rates) -> Int {
 
   total
 }
+
+// How many of the ready tasks any scheduler has to run now, given how many more rounds each has.
+pub fn fewest_to_run(rounds_left: [Int], cores: Count) -> Int {
+  var fewest = 0
+  for rounds in rounds_left {
+    fewest = max(fewest, rounds_left.count(left => left <= rounds) - rounds * 2 * cores)
+  }
+
+  fewest
+}

@@ -23,6 +23,8 @@ pub type Purpose = throughput | sampling | fairness
 // What a core's two threads run for a round. A thread with none is idle.
 pub data Pair { first: Task?, second: Task?, purpose: Purpose = :throughput }
 
+pub spec fn is_ready(ready: [Bool], task: Task) -> Bool { task < ready.size and ready[task] }
+
 // On how many threads these pairs run a task.
 pub spec fn threads_given(pairs: [Pair], task: Task) -> Int {
   pairs.sum(pair => Int(pair.first == task) + Int(pair.second == task))

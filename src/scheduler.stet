@@ -1,7 +1,7 @@
 // The learning scheduler. All that it knows of the tasks comes from the readings that it's given.
 import ./bench
 import ./fairness
-import ./hardware { Choice, Count, Pair, Policy, Reading, Rounds, Task, threads_given }
+import ./hardware { Choice, Count, Pair, Policy, Reading, Rounds, Task, is_ready, threads_given }
 import ./ledger { Ledger }
 import ./matching
 import ./plan { Plan, Seat, seats_held }
@@ -81,15 +81,17 @@ fn Scheduler.next_round(edit self, ready: [Bool]) -> Choice {
 
   claim every rounds in @turns.waited { rounds < @turns.promise }
 
-  var plan = @line_up(ready)
+  line = @turns.line(ready)
+  due_count = @turns.due_count(line)
+  var plan = @line_up(line, due_count)
   spec lined_up = plan
   fairness.give_gentle_partners(edit plan, @rates, @settings.tolerance)
   matching.swap_between_cores(edit plan, @rates)
   bench.bring_in_partners(edit plan, @rates, @settings.tolerance)
   given_up = @sample(edit plan)
-  proof reseating_keeps_everyone(lined_up, plan, @turns, ready)
-  proof bench_has_the_rest(plan, @turns, ready)
-  @turns.advance(plan.on_bench(ready.size))
+  proof reseating_keeps_everyone(lined_up, plan, line, due_count)
+  proof bench_has_the_rest(plan, line, due_count)
+  @turns.advance(line, plan.on_bench(ready.size))
   Choice { pairs: plan.pairs(), given_up }
 }
 
@@ -101,64 +103,46 @@ fn Scheduler.sample(self, edit plan: Plan) -> List<Pair> {
   sampling.take_sample(edit plan, @rates, @rounds_observed + 1, @settings.resample)
 }
 
-spec fn is_ready(ready: [Bool], task: Task) -> Bool { task < ready.size and ready[task] }
-
-// Each ready task has one seat, and the seats of those that are due say so.
-spec fn seats_everyone(plan: Plan, queued: Turns, ready: [Bool]) -> Bool {
-  (every task: Task { seats_held(plan.seats, task) == Int(is_ready(ready, task)) })
+// Each task of the line has a seat, and the seats of those that are due say so.
+spec fn seats_everyone(plan: Plan, line: [Task], due_count: Size) -> Bool {
+  due_count <= line.size
+    and (every task: Task { seats_held(plan.seats, task) == line.count_of(task) })
     and every seat in plan.seats {
-      if seat.task is some(task) {
-        seat.is_due or not queued.queue[..queued.due_count()].has(task)
-      }
+      if seat.task is some(task) { seat.is_due or not line[..due_count].has(task) }
     }
 }
 
-proof fn reseating_keeps_everyone(before: Plan, after: Plan, queued: Turns, ready: [Bool]) {
-  require seats_everyone(before, queued, ready), after.is_reseating_of(before)
-  claim seats_everyone(after, queued, ready)
+proof fn reseating_keeps_everyone(before: Plan, after: Plan, line: [Task], due_count: Size) {
+  require seats_everyone(before, line, due_count), after.is_reseating_of(before)
+  claim seats_everyone(after, line, due_count)
 }
 
-proof fn bench_has_the_rest(plan: Plan, queued: Turns, ready: [Bool]) {
-  require seats_everyone(plan, queued, ready)
+proof fn bench_has_the_rest(plan: Plan, line: [Task], due_count: Size) {
+  require seats_everyone(plan, line, due_count)
   claim every task: Task {
     seats_held(plan.seats[..plan.threads()], task) + seats_held(plan.seats[plan.threads()..], task)
-      == Int(is_ready(ready, task))
+      == line.count_of(task)
   }
 
-  claim every task in queued.queue[..queued.due_count()] {
-    seats_held(plan.seats[plan.threads()..], task) == 0
-  }
+  claim every task in line[..due_count] { seats_held(plan.seats[plan.threads()..], task) == 0 }
 }
 
-fn Scheduler.line_up(self, ready: [Bool]) -> Plan {
-  require ready.size == @turns.waited.size
-  claim result.cores == @turns.cores and seats_everyone(result, @turns, ready)
+fn Scheduler.line_up(self, line: [Task], due_count: Size) -> Plan {
+  proved require due_count <= 2 * @turns.cores and every task: Task { line.count_of(task) <= 1 }
+  claim result.cores == @turns.cores and seats_everyone(result, line, due_count)
 
-  due_count = @turns.due_count()
-  due = @seats_for(@turns.queue[..due_count], ready, is_due: true)
-  others = @seats_for(@turns.queue[due_count..], ready, is_due: false)
+  due = @seats_for(line[..due_count], is_due: true)
+  others = @seats_for(line[due_count..], is_due: false)
   fairness.line_up(@turns.cores, @settings.tolerance, due, others)
 }
 
-fn Scheduler.seats_for(self, tasks: [Task], ready: [Bool], is_due: Bool) -> List<Seat> {
-  claim result.size <= tasks.size
+fn Scheduler.seats_for(self, tasks: [Task], is_due: Bool) -> List<Seat> {
+  claim result.size == tasks.size
   claim every seat in result {
     seat.is_due == is_due and seat.task is some(task) and tasks.has(task)
   }
 
-  claim every task: Task {
-    seats_held(result, task) == if is_ready(ready, task) { tasks.count_of(task) } else { 0 }
-  }
+  claim every task: Task { seats_held(result, task) == tasks.count_of(task) }
 
-  var seats = List<Seat>()
-  seats.reserve(tasks.size)
-  for task in tasks {
-    if ready[task] { seats.push(@seat_for(task, is_due)) }
-  }
-
-  seats
-}
-
-fn Scheduler.seat_for(self, task: Task, is_due: Bool) -> Seat {
-  Seat { task, kind: @kinds[task], is_due, owed: @ledger.owed[task] }
+  tasks.map(task => Seat { task, kind: @kinds[task], is_due, owed: @ledger.owed[task] })
 }

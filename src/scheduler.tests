@@ -84,9 +84,9 @@ test "a reading is filed under the phase that it shows" {
   expect (scheduler.rates.beside(3, 0), scheduler.rates.beside(3, 12)) == (900, 400)
 }
 
-fn score_of<P: Policy>(take policy: P, tasks: Count, seed: Int) -> Score {
+fn score_of<P: Policy>(take policy: P, tasks: Count, seed: Int, rounds: Size = 1000) -> Score {
   var trial = Trial(tasks, 40, seed)
-  for _ in 0..1000 { _ = trial.play(edit policy) }
+  for _ in 0..rounds { _ = trial.play(edit policy) }
   trial.score
 }
 
@@ -104,4 +104,19 @@ test "unfair slowdown is made up, even when there are threads for all" {
   expect score_of(Scheduler(Settings { tasks, cores, promise, tolerance: 3 }), tasks, 1).worst_lag
     < 7000.0
   expect score_of(Arbitrary(cores, 1), tasks, 1).worst_lag > 20_000.0
+}
+
+test "a promise with no slack still gives a blocked task's turns to those that are owed" {
+  (tasks, cores, most_percent) = each((14, 1, 90.0), (8, 2, 60.0), (16, 4, 60.0))
+  settings = Settings { tasks, cores, promise: tasks / (2 * cores) }
+  learned = score_of(Scheduler(settings), tasks, 1, rounds: 2000)
+  baseline = score_of(Arbitrary(cores, 1), tasks, 1, rounds: 2000)
+  expect learned.worst_lag * 100.0 < baseline.worst_lag * most_percent
+  expect learned.longest_wait < settings.promise
+}
+
+test "one or two spare turns in a promise are enough to make up a slowdown" {
+  (tasks, cores, promise) = each((13, 1, 7), (14, 1, 8), (7, 2, 2), (14, 4, 2))
+  scheduler = Scheduler(Settings { tasks, cores, promise })
+  expect score_of(scheduler, tasks, each(1..=2), rounds: 2000).worst_lag < 11_000.0
 }

@@ -1,9 +1,9 @@
 // Keeps the promise that every ready task runs within so many rounds.
 //
 // It isn't enough to run each task when its time is up, since more of them than there are threads
-// could run out of time together. So the tasks stand in a queue, and enough of its front runs in
-// each round that the rest could still be served in time.
-import ./hardware { Count, Rounds, Task }
+// could run out of time together. So the tasks stand in a queue, and in each round, just enough of
+// the ready ones at its front have to run that the rest could still be served in time.
+import ./hardware { Count, Rounds, Task, is_ready }
 
 // No scheduler could keep a shorter promise.
 pub fn shortest_promise(tasks: Count, cores: Count) -> Rounds {
@@ -36,46 +36,79 @@ pub fn Turns.new(tasks: Count, cores: Count, promise: Rounds) -> Turns {
   }
 }
 
-// Returns how many tasks at the front of the queue mustn't be kept waiting in this round.
-pub fn Turns.due_count(self) -> Size {
-  claim result <= min(2 * @cores, @queue.size)
-  claim every at, task in @queue { at - result < @later_turns(task) }
+// Returns the ready tasks, in the queue's order. The others need no turn yet, and saving one for
+// them would take it from a task that's owed.
+pub fn Turns.line(self, ready: [Bool]) -> List<Task> {
+  require ready.size == @waited.size
+  claim every task: Task { result.count_of(task) == Int(is_ready(ready, task)) }
+  claim @can_serve(result)
+
+  var line = List<Task>()
+  line.reserve(@queue.size)
+  for at, task in @queue {
+    invariant line.size <= at and @can_serve(line)
+    invariant every each: Task {
+      line.count_of(each) == if is_ready(ready, each) { @queue[..at].count_of(each) } else { 0 }
+    }
+
+    if ready[task] { line.push(task) }
+  }
+
+  line
+}
+
+// Running these tasks in order, on all the threads, would keep the promise to each.
+pub spec fn Turns.can_serve(self, line: [Task]) -> Bool {
+  every at, task in line {
+    task < @waited.size and at < (@promise - @waited[task]) * 2 * @cores
+  }
+}
+
+// Returns how many tasks at the front of the line mustn't be kept waiting in this round.
+pub fn Turns.due_count(self, line: [Task]) -> Size {
+  proved require @can_serve(line)
+  claim result <= min(2 * @cores, line.size)
+  claim every at, task in line { at - result < @later_turns(task) }
 
   var due = 0
-  for at, task in @queue { due = max(due, at + 1 - @later_turns(task)) }
+  for at, task in line { due = max(due, at + 1 - @later_turns(task)) }
   due
 }
 
 // How many tasks can run after this round, and before this task's time is up.
 fn Turns.later_turns(self, task: Task) -> Int { (@promise - @waited[task] - 1) * 2 * @cores }
 
-// Ends a round, in which `is_waiting` marks the tasks that were ready and didn't run.
-pub fn Turns.advance(edit self, is_waiting: [Bool]) {
-  proved require is_waiting.size == @waited.size
-  proved require every task in @queue[..@due_count()] { not is_waiting[task] }
+// Ends a round, in which `is_waiting` marks the tasks of the line that didn't run.
+pub fn Turns.advance(edit self, line: [Task], is_waiting: [Bool]) {
+  proved require is_waiting.size == @waited.size and @can_serve(line)
+  proved require every task in @queue { not is_waiting[task] or line.count_of(task) == 1 }
+  proved require every task in line[..@due_count(line)] { not is_waiting[task] }
   claim @cores == old @cores and @promise == old @promise and @waited.size == old @waited.size
   claim every task, rounds in @waited {
     rounds == if is_waiting[task] { (old @waited)[task] + 1 } else { 0 }
   }
 
-  spec due = @due_count()
-  var front = List<Task>(), back = List<Task>()
-  for at, task in @queue {
-    invariant front.size + back.size == at and front.size <= max(at - due, 0)
+  spec due = @due_count(line)
+  var queue = List<Task>()
+  queue.reserve(@queue.size)
+  for at, task in line {
+    invariant queue.size <= max(at - due, 0)
     invariant every each: Task {
-      front.count_of(each) + back.count_of(each) == @queue[..at].count_of(each)
+      queue.count_of(each)
+        == if is_waiting.get(each) == true { line[..at].count_of(each) } else { 0 }
     }
 
-    invariant every place, each in front {
+    invariant every place, each in queue {
       each < @waited.size and is_waiting[each] and place < @later_turns(each)
     }
 
-    invariant every each in back { each < @waited.size and not is_waiting[each] }
-
-    if is_waiting[task] { front.push(task) } else { back.push(task) }
+    if is_waiting[task] { queue.push(task) }
   }
 
-  @queue = front + back
+  queue.extend(@queue.filter(task => not is_waiting[task]))
+  prove every each: Task { queue.count_of(each) == @queue.count_of(each) }
+  prove is_permutation(queue, @queue)
+  @queue = queue
   for task, edit rounds in @waited {
     rounds = if is_waiting[task] { rounds + 1 } else { 0 }
   }
