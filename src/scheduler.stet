@@ -29,9 +29,12 @@ pub type Scheduler {
   ledger: Ledger,
   rounds_observed: Size = 0,
 }
+  // The promise that's kept is the one in the settings.
+  claim @turns.promise == @settings.promise
+  claim @turns.cores == @settings.cores and @turns.waited.size == @settings.tasks
 
 pub fn Scheduler.new(settings: Settings) -> Scheduler {
-  claim result.turns.promise == settings.promise
+  claim result.settings == settings
 
   Scheduler {
     settings,
@@ -43,10 +46,39 @@ pub fn Scheduler.new(settings: Settings) -> Scheduler {
 }
 
 pub Scheduler is Policy {
-  fn choose(edit self, ready: [Bool]) -> Choice { @next_round(ready) }
+  fn choose(edit self, ready: [Bool]) -> Choice {
+    claim result.pairs.size == @settings.cores and @settings == old @settings
+    claim every task: Task {
+      threads_given(result.pairs, task) <= Int(is_ready(ready, task))
+    }
+
+    // The waits are counted truly, from the pairs that go out, and none reaches the promise.
+    claim every task: Task {
+      if task < @settings.tasks {
+        is_waiting = is_ready(ready, task) and threads_given(result.pairs, task) == 0
+        @turns.waited[task] == if is_waiting { (old @turns.waited)[task] + 1 } else { 0 }
+      }
+    }
+
+    claim every rounds in @turns.waited { rounds < @settings.promise }
+
+    line = @turns.line(ready)
+    due_count = @turns.due_count(line)
+    var plan = @line_up(line, due_count)
+    spec lined_up = plan
+    fairness.give_gentle_partners(edit plan, @rates, @settings.tolerance)
+    matching.swap_between_cores(edit plan, @rates)
+    bench.bring_in_partners(edit plan, @rates, @settings.tolerance)
+    given_up = @sample(edit plan)
+    proof reseating_keeps_everyone(lined_up, plan, line, due_count)
+    proof bench_has_the_rest(plan, line, due_count)
+    @turns.advance(line, plan.on_bench(ready.size))
+    Choice { pairs: plan.pairs(), given_up }
+  }
 
   fn observe(edit self, ready: [Bool], readings: [Reading]) {
     claim identical(@turns, old @turns)  // No reading can put off a task's turn.
+    claim @settings == old @settings
 
     @rounds_observed += 1
     @ledger.settle(ready, readings)
@@ -61,38 +93,6 @@ pub Scheduler is Policy {
       @rates.record(@kinds[reading.task], @kinds[partner], reading.progress, @rounds_observed)
     }
   }
-}
-
-fn Scheduler.next_round(edit self, ready: [Bool]) -> Choice {
-  require ready.size == @turns.waited.size
-  claim result.pairs.size == @turns.cores
-  claim every task: Task {
-    threads_given(result.pairs, task) <= Int(is_ready(ready, task))
-  }
-
-  // The waits are counted truly, from the pairs that go out, and none reaches the promise.
-  claim @turns.promise == old @turns.promise and @turns.waited.size == ready.size
-  claim every task: Task {
-    if task < ready.size {
-      is_waiting = ready[task] and threads_given(result.pairs, task) == 0
-      @turns.waited[task] == if is_waiting { (old @turns.waited)[task] + 1 } else { 0 }
-    }
-  }
-
-  claim every rounds in @turns.waited { rounds < @turns.promise }
-
-  line = @turns.line(ready)
-  due_count = @turns.due_count(line)
-  var plan = @line_up(line, due_count)
-  spec lined_up = plan
-  fairness.give_gentle_partners(edit plan, @rates, @settings.tolerance)
-  matching.swap_between_cores(edit plan, @rates)
-  bench.bring_in_partners(edit plan, @rates, @settings.tolerance)
-  given_up = @sample(edit plan)
-  proof reseating_keeps_everyone(lined_up, plan, line, due_count)
-  proof bench_has_the_rest(plan, line, due_count)
-  @turns.advance(line, plan.on_bench(ready.size))
-  Choice { pairs: plan.pairs(), given_up }
 }
 
 fn Scheduler.sample(self, edit plan: Plan) -> List<Pair> {

@@ -5,7 +5,10 @@ import ./machine
 import ./trial { Score, Trial }
 
 fn random_settings(edit rng: random.Rng) -> Settings {
-  (tasks, cores) = (rng.between(1, 24), rng.between(1, 6))
+  settings_of_size(edit rng, rng.between(1, 24), rng.between(1, 6))
+}
+
+fn settings_of_size(edit rng: random.Rng, tasks: Count, cores: Count) -> Settings {
   Settings {
     tasks,
     cores,
@@ -30,9 +33,7 @@ fn hostile_readings(edit rng: random.Rng, pairs: [Pair]) -> List<Reading> {
   readings
 }
 
-test "whatever the counters say, ready tasks run in time, and each on one thread" (seed: Int) {
-  var rng = random.new(seed)
-  settings = random_settings(edit rng)
+fn expect_turns_kept(edit rng: random.Rng, settings: Settings) {
   block_chance = 0.2 * F64(rng.below(5))
   var scheduler = Scheduler(settings), last_served = List.filled(settings.tasks, 0)
   for round in 1..=40 {
@@ -49,6 +50,19 @@ test "whatever the counters say, ready tasks run in time, and each on one thread
 
     scheduler.observe(ready, readings)
   }
+}
+
+test "whatever the counters say, ready tasks run in time, and each on one thread" (seed: Int) {
+  var rng = random.new(seed)
+  settings = random_settings(edit rng)
+  expect_turns_kept(edit rng, settings)
+}
+
+test "ready tasks run in time on many cores too" {
+  cores = each(7, 16, 31, 32, 33, 64)
+  var rng = random.new(cores)
+  settings = settings_of_size(edit rng, each(2, 5) * cores, cores)
+  expect_turns_kept(edit rng, settings)
 }
 
 test "the counters so far, with no machine behind them, give the same decisions" (seed: Int) {
