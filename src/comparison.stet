@@ -1,6 +1,6 @@
 // Runs the scheduler and arbitrary pairing side by side, on two copies of one machine.
 import ./arbitrary { Arbitrary }
-import ./hardware { Rounds }
+import ./hardware { Rounds, Task, is_ready, threads_given }
 import ./scheduler { Scheduler, Settings }
 import ./trial { Round, Trial }
 
@@ -11,8 +11,17 @@ pub type Comparison {
   pub readonly baseline: Trial,
   pub readonly rounds: Size = 0,
 }
+  // Going by what the machine ran, no ready task has ever been left out for a whole promise.
+  claim @learned.score.longest_wait < @scheduler.settings.promise
+  // The scheduler's count of each wait agrees with the score's.
+  claim @learned.score.tasks.size == @scheduler.settings.tasks
+  claim every task, scored in @learned.score.tasks {
+    scored.waited == @scheduler.turns.waited[task]
+  }
 
 pub fn Comparison.new(settings: Settings, phase_rounds: Rounds, seed: Int) -> Comparison {
+  claim result.scheduler.settings == settings
+
   start = Trial(settings.tasks, phase_rounds, seed)
   Comparison {
     scheduler: Scheduler(settings),
@@ -24,6 +33,20 @@ pub fn Comparison.new(settings: Settings, phase_rounds: Rounds, seed: Int) -> Co
 
 // Plays a round on each machine, and returns the scheduler's.
 pub fn Comparison.play(edit self) -> Round {
+  claim @scheduler.settings == old @scheduler.settings
+  claim result.pairs.size == @scheduler.settings.cores
+  claim every task: Task {
+    threads_given(result.pairs, task) <= Int(is_ready(result.ready, task))
+  }
+
+  claim every task: Task {
+    if task < @scheduler.settings.tasks {
+      is_waiting = is_ready(result.ready, task) and threads_given(result.pairs, task) == 0
+      @learned.score.tasks[task].waited
+        == if is_waiting { (old @learned.score.tasks)[task].waited + 1 } else { 0 }
+    }
+  }
+
   @rounds += 1
   _ = @baseline.play(edit @arbitrary)
   @learned.play(edit @scheduler)

@@ -44,6 +44,10 @@ pub data Reading {
   vector: Percent,  // The share that used the vector unit.
 }
 
+pub spec fn times_read(readings: [Reading], task: Task) -> Int {
+  readings.count(reading => reading.task == task)
+}
+
 // A way of pairing tasks. It's told nothing but these arguments.
 pub trait Policy {
   // `ready` says, for each task, whether it can run.

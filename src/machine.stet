@@ -1,6 +1,8 @@
 // The simulated cores. The tasks' phases and demands are private to this module.
 import random
-import ./hardware { Count, Pair, Percent, Progress, Reading, Rounds, Task, full_speed }
+import ./hardware {
+  Count, Pair, Percent, Progress, Reading, Rounds, Task, full_speed, threads_given, times_read,
+}
 import ./workload { Demand, Phase, Program }
 
 const phases_per_batch = 4
@@ -32,6 +34,8 @@ pub fn Machine.ready(self) -> List<Bool> { @workers.map(worker => worker.ready_a
 
 // Runs one round. It panics if a task isn't ready, or is on two threads.
 pub fn Machine.run(edit self, pairs: [Pair]) -> List<Reading> {
+  claim every task: Task { times_read(result, task) == threads_given(pairs, task) }
+
   var readings = List<Reading>()
   readings.reserve(2 * pairs.size)
   for pair in pairs {

@@ -24,6 +24,14 @@ data Options {
 Options is cli.Cli
 
 fn settings_for(options: Options) -> Settings {
+  // A promise is refused only if it has fewer turns than there are tasks, and is otherwise kept.
+  claim fails == (options.promise is some(asked) and asked * 2 * options.cores < options.tasks)
+  claim if succeeds {
+    result.tasks == options.tasks
+      and result.cores == options.cores
+      and result.promise == (options.promise else (2 * options.tasks.ceil_div(2 * options.cores)))
+  }
+
   shortest = turns.shortest_promise(options.tasks, options.cores)
   promise = options.promise else (2 * shortest)
   if promise < shortest {

@@ -17,6 +17,12 @@ fn pair_text(pair: Pair) -> Text {
 }
 
 pub fn summary(comparison: Comparison, last: Round) -> Text {
+  // The promise that's printed is the one that every round kept.
+  spec kept = comparison.scheduler.turns.promise
+  claim result.ends_with(
+    "Promise: every ready task runs within {kept.with_noun("round", "rounds")}\n"
+  )
+
   [
     "Pairs chosen in round {comparison.rounds}, with each task's kind and speed\n"
       + pairs_table(comparison.scheduler, last),

@@ -25,7 +25,7 @@ pub type Scheduler {
   pub readonly settings: Settings,
   pub readonly rates: Rates,
   pub readonly kinds: List<Kind>,  // What each task looked like when it last ran.
-  turns: Turns,
+  pub readonly turns: Turns,
   ledger: Ledger,
   rounds_observed: Size = 0,
 }

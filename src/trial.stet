@@ -1,5 +1,5 @@
 // Runs a policy on a machine, and scores it by what really happened, and not by its estimates.
-import ./hardware { Choice, Count, Pair, Policy, Reading, Rounds }
+import ./hardware { Choice, Count, Pair, Policy, Reading, Rounds, Task, threads_given, times_read }
 import ./machine { Machine }
 
 pub type Trial { machine: Machine, pub readonly score: Score }
@@ -8,25 +8,30 @@ pub fn Trial.new(tasks: Count, phase_rounds: Rounds, seed: Int) -> Trial {
   Trial { machine: Machine(tasks, phase_rounds, seed), score: Score(tasks) }
 }
 
-pub data Round { pairs: List<Pair>, readings: List<Reading> }
+pub data Round { ready: List<Bool>, pairs: List<Pair>, readings: List<Reading> }
 
 pub fn Trial.play<P: Policy>(edit self, edit policy: P) -> Round uses nothing {
+  claim result.ready == (old @machine).ready()
+  claim every task: Task {
+    times_read(result.readings, task) == threads_given(result.pairs, task)
+  }
+
   ready = @machine.ready()
   choice = policy.choose(ready)
   @score.charge_sampling(choice, @machine)
   readings = @machine.run(choice.pairs)
   policy.observe(ready, readings)
   @score.add(ready, readings)
-  Round { pairs: choice.pairs, readings }
+  Round { ready, pairs: choice.pairs, readings }
 }
 
-type TaskScore {
-  waited: Int = 0,
+pub type TaskScore {
+  pub readonly waited: Int = 0,
   lag: F64 = 0.0,  // How far it's behind an equal share of the rounds in which it was ready.
 }
 
 pub type Score {
-  tasks: List<TaskScore>,
+  pub readonly tasks: List<TaskScore>,
   pub readonly progress: Int = 0,
   // The most rounds in a row for which a ready task didn't run.
   pub readonly longest_wait: Int = 0,
@@ -50,16 +55,30 @@ fn Score.charge_sampling(edit self, choice: Choice, truth: Machine) {
 }
 
 fn Score.add(edit self, ready: [Bool], readings: [Reading]) {
+  require ready.size == @tasks.size
+  claim @progress == old @progress + readings.sum(reading => reading.progress)
+  claim @tasks.size == old @tasks.size
+  claim every task: Task {
+    if task < @tasks.size {
+      is_waiting = ready[task] and times_read(readings, task) == 0
+      @tasks[task].waited == if is_waiting { (old @tasks)[task].waited + 1 } else { 0 }
+    }
+  }
+
+  claim @longest_wait >= old @longest_wait and every task in @tasks { task.waited <= @longest_wait }
+  claim @longest_wait == old @longest_wait or any task in @tasks { task.waited == @longest_wait }
+
   progress = readings.sum(reading => reading.progress)
   @progress += progress
 
   ready_count = ready.count(is_ready => is_ready)
-  if ready_count == 0 { return }
-  share = F64(progress) / F64(ready_count)
+  share = if ready_count == 0 { 0.0 } else { F64(progress) / F64(ready_count) }
   for task, is_ready in ready {
     if is_ready {
       @tasks[task].waited += 1
       @tasks[task].lag += share
+    } else {
+      @tasks[task].waited = 0
     }
   }
 

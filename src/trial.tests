@@ -11,6 +11,12 @@ test "a score counts progress, and the waits and lag of ready tasks only" {
   expect (score.progress, score.longest_wait, score.worst_lag) == (3000, 2, 1000.0)
 }
 
+test "a wait ends when its task stops being ready" {
+  var score = Score(2)
+  for ready in [[true, true], [false, false], [true, true]] { score.add(ready, []) }
+  expect score.longest_wait == 1
+}
+
 test "with a core each, no task waits or lags" (seed: Int) {
   var trial = Trial(5, 4, seed), policy = Arbitrary(5, seed)
   for _ in 0..40 { _ = trial.play(edit policy) }
