@@ -47,6 +47,9 @@ pub fn Comparison.play(edit self) -> Round {
     }
   }
 
+  // Each round is settled once, and nothing else changes a debt.
+  claim @scheduler.ledger.is_settlement_of(old @scheduler.ledger, result.ready, result.readings)
+
   @rounds += 1
   _ = @baseline.play(edit @arbitrary)
   @learned.play(edit @scheduler)

@@ -12,11 +12,7 @@ pub fn Ledger.new(tasks: Count) -> Ledger { Ledger { owed: List.filled(tasks, 0)
 
 pub fn Ledger.settle(edit self, ready: [Bool], readings: [Reading]) {
   require ready.size == @owed.size
-  claim @owed.size == old @owed.size
-  claim every task, owed in @owed {
-    earned = if ready[task] { equal_share(old @remainder, ready, readings) } else { 0 }
-    owed == (old @owed)[task] + earned - made_by(task, readings)
-  }
+  claim @is_settlement_of(old self, ready, readings)
 
   pot = @remainder + readings.sum(reading => reading.progress)
   ready_count = ready.count(is_ready => is_ready)
@@ -43,6 +39,18 @@ fn debit(edit owed: [Int], readings: [Reading]) {
   claim every task, now in owed { now == (old owed)[task] - made_by(task, readings) }
 
   for reading in readings { owed[reading.task] -= reading.progress }
+}
+
+pub spec fn Ledger.is_settlement_of(
+  self,
+  before: Ledger,
+  ready: [Bool],
+  readings: [Reading],
+) -> Bool {
+  @owed.size == before.owed.size and @owed.size == ready.size and every task, owed in @owed {
+    earned = if ready[task] { equal_share(before.remainder, ready, readings) } else { 0 }
+    owed == before.owed[task] + earned - made_by(task, readings)
+  }
 }
 
 spec fn equal_share(carried: Int, ready: [Bool], readings: [Reading]) -> Int {

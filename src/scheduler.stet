@@ -26,7 +26,7 @@ pub type Scheduler {
   pub readonly rates: Rates,
   pub readonly kinds: List<Kind>,  // What each task looked like when it last ran.
   pub readonly turns: Turns,
-  ledger: Ledger,
+  pub readonly ledger: Ledger,
   rounds_observed: Size = 0,
 }
   // The promise that's kept is the one in the settings.
@@ -61,6 +61,7 @@ pub Scheduler is Policy {
     }
 
     claim every rounds in @turns.waited { rounds < @settings.promise }
+    claim identical(@ledger, old @ledger)
 
     line = @turns.line(ready)
     due_count = @turns.due_count(line)
@@ -79,6 +80,7 @@ pub Scheduler is Policy {
   fn observe(edit self, ready: [Bool], readings: [Reading]) {
     claim identical(@turns, old @turns)  // No reading can put off a task's turn.
     claim @settings == old @settings
+    claim @ledger.is_settlement_of(old @ledger, ready, readings)
 
     @rounds_observed += 1
     @ledger.settle(ready, readings)

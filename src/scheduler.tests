@@ -1,5 +1,6 @@
 import random
 import ./arbitrary { Arbitrary }
+import ./fixtures { fewest_to_run }
 import ./hardware { Pair }
 import ./machine
 import ./trial { Score, Trial }
@@ -63,6 +64,47 @@ test "ready tasks run in time on many cores too" {
   var rng = random.new(cores)
   settings = settings_of_size(edit rng, each(2, 5) * cores, cores)
   expect_turns_kept(edit rng, settings)
+}
+
+test "whatever the promise, the threads that it leaves free are used to repay debts" (seed: Int) {
+  var rng = random.new(seed)
+  settings = Settings { ..random_settings(edit rng), tolerance: 1, resample: 100 }
+  var scheduler = Scheduler(settings)
+  for _ in 0..60 {
+    ready = List.filled_by(settings.tasks, _ => not rng.chance(0.1))
+    ready_tasks = List.filled_by(settings.tasks, at => u32(at)).filter(task => ready[task])
+    forced = fewest_to_run(
+      ready_tasks.map(task => settings.promise - 1 - scheduler.turns.waited[task]),
+      settings.cores,
+    )
+
+    owed = scheduler.ledger.owed
+    choice = scheduler.choose(ready)
+    readings = hostile_readings(edit rng, choice.pairs)
+
+    // A task that's past the tolerance is never moved for throughput or for a sample.
+    for pair in choice.pairs {
+      if [pair.first, pair.second].any(thread => thread is some(task) and owed[task] > 1000) {
+        expect pair.purpose is :fairness
+      }
+    }
+
+    // A core that's free goes to one that's past twice the tolerance.
+    if forced <= 2 * settings.cores - 2 and ready_tasks.any(task => owed[task] > 2000) {
+      expect readings.any(reading => reading.partner is none and owed[reading.task] > 2000)
+    }
+
+    // A swap with the bench passes over less than two tolerances of debt. So apart from a sample,
+    // only the promise lets a task run while another waits that's owed four more.
+    if choice.given_up.is_empty() {
+      for task in ready_tasks {
+        if readings.any(reading => reading.task == task) { continue }
+        expect readings.count(reading => owed[reading.task] + 4000 <= owed[task]) <= forced
+      }
+    }
+
+    scheduler.observe(ready, readings)
+  }
 }
 
 test "the counters so far, with no machine behind them, give the same decisions" (seed: Int) {
