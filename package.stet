@@ -7,3 +7,7 @@ limits src/main.stet
   only src/trial may use src/machine.Machine.new
   only src/trial may use src/machine.Machine.true_progress
   only src/machine may use src/workload.speed_beside
+  // A swap that may lower the estimated total is only for fairness or for a sample.
+  only src/fairness, src/sampling may use src/plan.Plan.swap_onto_reserved
+  only src/fairness, src/sampling may use src/plan.Plan.reserve
+  only src/fairness may use src/plan.Plan.new

@@ -48,7 +48,7 @@ pub fn Plan.pair(self, core: Size) -> Pair {
 }
 
 pub fn Plan.pairs(self) -> List<Pair> {
-  claim result.size == @cores
+  claim result.size == @cores and every core, pair in result { pair == @pair(core) }
   claim every task: Task {
     threads_given(result, task) == seats_held(@seats[..@threads()], task)
   }
@@ -93,6 +93,33 @@ spec fn total_below(seats: [Seat], cores: Int, rates: Rates, end: Int) -> Int {
   if not (0 < end <= cores and 2 * cores <= seats.size) { return 0 }
   total_below(seats, cores, rates, end - 1)
     + rates.together(seats[end - 1].kind, seats[2 * cores - end].kind)
+}
+
+// The same total, of pairs as the machine gets them. `kinds` has each task's kind.
+pub spec fn estimate(pairs: [Pair], kinds: [Kind], rates: Rates) -> Int {
+  pairs.sum(pair => {
+    (first, second) = (kind_on(pair.first, kinds), kind_on(pair.second, kinds))
+    rates.beside(first, second) + rates.beside(second, first)
+  })
+}
+
+spec fn kind_on(thread: Task?, kinds: [Kind]) -> Kind {
+  task = thread else return idle
+  kinds.get(task) else idle
+}
+
+pub spec fn have_kinds(seats: [Seat], kinds: [Kind]) -> Bool {
+  every seat in seats { seat.kind == kind_on(seat.task, kinds) }
+}
+
+pub proof fn total_is_estimate(plan: Plan, pairs: [Pair], kinds: [Kind], rates: Rates) {
+  require have_kinds(plan.seats, kinds)
+  require pairs.size <= plan.cores and every core, pair in pairs { pair == plan.pair(core) }
+  claim estimate(pairs, kinds, rates) == total_below(plan.seats, plan.cores, rates, pairs.size)
+
+  if pairs.size > 0 {
+    total_is_estimate(plan, pairs[..pairs.size - 1], kinds, rates)
+  }
 }
 
 // Says whether a thread may swap with another seat, which is on another core or on the bench.

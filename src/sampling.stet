@@ -7,6 +7,7 @@ import ./rates { Kind, Rates, kind_count, unmeasured }
 // Kinds that have met in the last `resample` rounds don't qualify. Returns the pairs given up.
 pub fn take_sample(edit plan: Plan, rates: Rates, round: Rounds, resample: Rounds) -> List<Pair> {
   claim plan.is_reseating_of(old plan)
+  claim if result.is_empty() { plan == old plan }
 
   (thread, other) = stalest_swap(plan, rates, round, resample) else return []
   var given_up: List<Pair> = [plan.pair(plan.core_of(thread))]

@@ -4,7 +4,7 @@ import ./fairness
 import ./hardware { Choice, Count, Pair, Policy, Reading, Rounds, Task, is_ready, threads_given }
 import ./ledger { Ledger }
 import ./matching
-import ./plan { Plan, Seat, seats_held }
+import ./plan { Plan, Seat, estimate, have_kinds, seats_held, total_is_estimate }
 import ./rates { Kind, Rates }
 import ./sampling
 import ./turns { Turns }
@@ -63,18 +63,32 @@ pub Scheduler is Policy {
     claim every rounds in @turns.waited { rounds < @settings.promise }
     claim identical(@ledger, old @ledger)
 
+    // Every round looks for both kinds of swap, and judges each by the learned table.
+    claim matching.swap_between_cores called and bench.bring_in_partners called
+    claim before Plan.swap_for_throughput(_, judged_by, _, _) { identical(judged_by, old @rates) }
+
+    // Unless it samples, a round leaves the pairs that fairness chose only for a higher estimate.
+    claim any Scheduler.fair_plan returned fair {
+      not result.given_up.is_empty()
+        or result.pairs == fair.pairs()
+        or estimate(result.pairs, @kinds, @rates) > estimate(fair.pairs(), @kinds, @rates)
+    }
+
     line = @turns.line(ready)
     due_count = @turns.due_count(line)
-    var plan = @line_up(line, due_count)
-    spec lined_up = plan
-    fairness.give_gentle_partners(edit plan, @rates, @settings.tolerance)
+    var plan = @fair_plan(line, due_count)
+    spec fair = plan
     matching.swap_between_cores(edit plan, @rates)
     bench.bring_in_partners(edit plan, @rates, @settings.tolerance)
     given_up = @sample(edit plan)
-    proof reseating_keeps_everyone(lined_up, plan, line, due_count)
+    proof reseating_keeps_everyone(fair, plan, line, due_count)
     proof bench_has_the_rest(plan, line, due_count)
     @turns.advance(line, plan.on_bench(ready.size))
-    Choice { pairs: plan.pairs(), given_up }
+
+    pairs = plan.pairs()
+    proof total_is_estimate(fair, fair.pairs(), @kinds, @rates)
+    proof total_is_estimate(plan, pairs, @kinds, @rates)
+    Choice { pairs, given_up }
   }
 
   fn observe(edit self, ready: [Bool], readings: [Reading]) {
@@ -99,6 +113,7 @@ pub Scheduler is Policy {
 
 fn Scheduler.sample(self, edit plan: Plan) -> List<Pair> {
   claim plan.is_reseating_of(old plan)
+  claim if result.is_empty() { plan == old plan }
 
   // If no core will ever have to be shared, a sample can't repay its cost.
   if @settings.tasks <= @settings.cores { return [] }
@@ -129,17 +144,23 @@ proof fn bench_has_the_rest(plan: Plan, line: [Task], due_count: Size) {
   claim every task in line[..due_count] { seats_held(plan.seats[plan.threads()..], task) == 0 }
 }
 
-fn Scheduler.line_up(self, line: [Task], due_count: Size) -> Plan {
+// The seating that the promise and the debts call for, before any thought of throughput.
+fn Scheduler.fair_plan(self, line: [Task], due_count: Size) -> Plan {
   proved require due_count <= 2 * @turns.cores and every task: Task { line.count_of(task) <= 1 }
   claim result.cores == @turns.cores and seats_everyone(result, line, due_count)
+  claim have_kinds(result.seats, @kinds)
 
   due = @seats_for(line[..due_count], is_due: true)
   others = @seats_for(line[due_count..], is_due: false)
-  fairness.line_up(@turns.cores, @settings.tolerance, due, others)
+  var plan = fairness.line_up(@turns.cores, @settings.tolerance, due, others)
+  spec lined_up = plan
+  fairness.give_gentle_partners(edit plan, @rates, @settings.tolerance)
+  proof reseating_keeps_everyone(lined_up, plan, line, due_count)
+  plan
 }
 
 fn Scheduler.seats_for(self, tasks: [Task], is_due: Bool) -> List<Seat> {
-  claim result.size == tasks.size
+  claim result.size == tasks.size and have_kinds(result, @kinds)
   claim every seat in result {
     seat.is_due == is_due and seat.task is some(task) and tasks.has(task)
   }

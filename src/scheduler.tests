@@ -1,6 +1,7 @@
+import arrays
 import random
 import ./arbitrary { Arbitrary }
-import ./fixtures { fewest_to_run }
+import ./fixtures { calculating, fewest_to_run, known_rates, waiting }
 import ./hardware { Pair }
 import ./machine
 import ./trial { Score, Trial }
@@ -104,6 +105,47 @@ test "whatever the promise, the threads that it leaves free are used to repay de
     }
 
     scheduler.observe(ready, readings)
+  }
+}
+
+fn Scheduler.core_estimate(self, a: Task?, b: Task?) -> Int {
+  [first, second] =
+    arrays.map([a, b], thread => thread.map(task => @kinds[task]) else Kind(rates.idle))
+  @rates.beside(first, second) + @rates.beside(second, first)
+}
+
+test "a round that brings in no waiting task leaves no gain from swapping between cores" {
+  cores = each(2, 3, 4, 5, 8, 17, 32, 40)
+
+  // Either no task waits, or all that run are due.
+  tasks = each(2 * cores - 1, 4 * cores)
+  promise = turns.shortest_promise(tasks, cores)
+  var rng = random.new(tasks)
+  var scheduler = Scheduler(Settings { tasks, cores, promise, resample: 2 })
+  ready = List.filled(tasks, true)
+  for _ in 0..15 {
+    choice = scheduler.choose(ready)
+    matched = choice.pairs.filter(pair => pair.purpose is :throughput) + choice.given_up
+    for at, one in matched {
+      for other in matched[..at] {
+        for (a, b) in [(other.first, other.second), (other.second, other.first)] {
+          expect scheduler.core_estimate(one.first, a) + scheduler.core_estimate(one.second, b)
+            <= scheduler.core_estimate(one.first, one.second) + scheduler.core_estimate(a, b)
+        }
+      }
+    }
+
+    scheduler.observe(ready, hostile_readings(edit rng, choice.pairs))
+  }
+}
+
+test "a round brings in waiting tasks that are better partners" {
+  cores = each(1, 5, 32)
+  var scheduler = Scheduler(Settings { tasks: 3 * cores, cores, promise: 4 })
+  scheduler.rates = known_rates()
+  scheduler.kinds = List.filled(2 * cores, calculating) + List.filled(cores, waiting)
+  for pair in scheduler.choose(List.filled(3 * cores, true)).pairs {
+    expect scheduler.core_estimate(pair.first, pair.second) == 800 + 850
   }
 }
 
