@@ -1,0 +1,98 @@
+// Works out a run's figures in the slow and obvious way, without the trial, the comparison or the
+// report.
+import ./hardware { Choice, Count, Pair, Policy, Reading, Rounds, Task }
+import ./machine { Machine }
+import ./rates { Rates }
+import ./workload
+
+pub data Played { ready: List<Bool>, choice: Choice, readings: List<Reading>, sampling_cost: Int }
+
+pub fn play<P: Policy>(
+  edit policy: P,
+  tasks: Count,
+  phase: Rounds,
+  seed: Int,
+  rounds: Size,
+) -> List<Played> {
+  var machine = Machine(tasks, phase, seed)
+  List.filled_by(rounds, _ => {
+    ready = machine.ready()
+    choice = policy.choose(ready)
+    unsampled = choice.pairs.filter(pair => pair.purpose is not :sampling) + choice.given_up
+    sampling_cost = unsampled.sum(pair => machine.true_progress(pair))
+      - choice.pairs.sum(pair => machine.true_progress(pair))
+    readings = machine.run(choice.pairs)
+    policy.observe(ready, readings)
+    Played { ready, choice, readings, sampling_cost }
+  })
+}
+
+pub fn progress(run: [Played]) -> Int {
+  run.sum(round => round.readings.sum(reading => reading.progress))
+}
+
+// The throughput, the worst lag and the longest wait.
+pub fn score_row(run: [Played]) -> Text {
+  var worst_lag = 0.0, longest_wait = 0
+  for task in 0..run[0].ready.size {
+    var lag = 0.0, wait = 0
+    for round in run {
+      own = round.readings.filter(reading => reading.task == task)
+      if round.ready[task] {
+        lag += F64(progress([round])) / F64(round.ready.count(is_ready => is_ready))
+      }
+
+      lag -= F64(own.sum(reading => reading.progress))
+      wait = if round.ready[task] and own.is_empty() { wait + 1 } else { 0 }
+      worst_lag = max(worst_lag, lag)
+      longest_wait = max(longest_wait, wait)
+    }
+  }
+
+  throughput = F64(progress(run)) / F64(1000 * run.size)
+  "{throughput.to_fixed(2)} {(worst_lag / 1000.0).to_fixed(1)} {longest_wait}"
+}
+
+pub fn trace_text(pair: Pair) -> Text {
+  names = [pair.first, pair.second].map(thread => thread.map(workload.name_of) else "(idle)")
+  names.join(" + ") + match pair.purpose {
+    :throughput => ""
+    :sampling => " [sampling]"
+    :fairness => " [fairness]"
+  }
+}
+
+pub fn thread_text(thread: Task?, readings: [Reading]) -> Text {
+  reading = readings.first_where(reading => reading.task == thread) else return "(idle)"
+  "{workload.name_of(reading.task)} {kind_name(kind_shown(reading))} {speed(reading.progress)}"
+}
+
+// There's a row for each kind that has shared a core, with its speed beside each of those kinds.
+pub fn table_rows(run: [Played], learned: Rates) -> List<Text> {
+  shared = run.flat_map(round => round.readings.filter(reading => reading.partner is not none))
+  kinds = Set.of(shared.map(kind_shown)).keys().sorted()
+  if kinds.is_empty() { return ["Nothing, since no two tasks shared a core."] }
+
+  var rows: List<Text> = [kinds.map(kind_name).join(" ")]
+  for row in kinds {
+    cells = kinds.map(column => {
+      if learned.last_seen(row, column) is none {
+        "-"
+      } else {
+        speed(learned.beside(own: row, partner: column))
+      }
+    })
+
+    rows.push("{kind_name(row)} {cells.join(" ")}")
+  }
+
+  rows
+}
+
+fn kind_shown(reading: Reading) -> u8 { u8(4 * level(reading.memory) + level(reading.vector)) }
+
+fn level(percent: Int) -> Int { [25, 50, 75].count(limit => percent > limit) }
+
+fn kind_name(kind: u8) -> Text { "m{kind / 4}v{kind % 4}" }
+
+fn speed(thousandths: Int) -> Text { "{(thousandths + 5) / 10}%" }
