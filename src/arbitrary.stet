@@ -2,7 +2,7 @@
 import random
 import ./hardware { Choice, Count, Pair, Policy, Reading, Task }
 
-pub type Arbitrary { cores: Count, rng: random.Rng, next_task: Size = 0 }
+pub type Arbitrary { pub readonly cores: Count, rng: random.Rng, next_task: Size = 0 }
 
 pub fn Arbitrary.new(cores: Count, seed: Int) -> Arbitrary {
   Arbitrary { cores, rng: random.stream(seed, -2) }  // The machine has the streams from -1 up.
@@ -10,6 +10,8 @@ pub fn Arbitrary.new(cores: Count, seed: Int) -> Arbitrary {
 
 pub Arbitrary is Policy {
   fn choose(edit self, ready: [Bool]) -> Choice {
+    claim result.pairs.size == @cores and @cores == old @cores
+
     var chosen = List<Task>()
     for _ in 0..ready.size {
       if chosen.size == 2 * @cores { break }

@@ -18,9 +18,13 @@ pub type Comparison {
   claim every task, scored in @learned.score.tasks {
     scored.waited == @scheduler.turns.waited[task]
   }
+  // Both sides have the same cores, and have played the rounds that the report divides by.
+  claim @arbitrary.cores == @scheduler.settings.cores
+  claim @learned.rounds_played() == @rounds and @baseline.rounds_played() == @rounds
 
 pub fn Comparison.new(settings: Settings, phase_rounds: Rounds, seed: Int) -> Comparison {
   claim result.scheduler.settings == settings
+  claim identical(result.learned, result.baseline) and result.learned.score.progress == 0
 
   start = Trial(settings.tasks, phase_rounds, seed)
   Comparison {
@@ -49,6 +53,10 @@ pub fn Comparison.play(edit self) -> Round {
 
   // Each round is settled once, and nothing else changes a debt.
   claim @scheduler.ledger.is_settlement_of(old @scheduler.ledger, result.ready, result.readings)
+
+  // Only what really ran is scored, so nothing is given back for sampling or fairness.
+  claim @learned.score.progress
+    == old @learned.score.progress + result.readings.sum(reading => reading.progress)
 
   @rounds += 1
   _ = @baseline.play(edit @arbitrary)

@@ -21,7 +21,12 @@ type Worker {
   ready_at: Int = 0,
 }
 
-pub type Machine { workers: List<Worker>, phase_rounds: Rounds, noise: random.Rng, round: Int = 0 }
+pub type Machine {
+  workers: List<Worker>,
+  phase_rounds: Rounds,
+  noise: random.Rng,
+  pub readonly round: Int = 0,
+}
 
 // A phase takes `phase_rounds` on average, for a task that runs alone.
 pub fn Machine.new(tasks: Count, phase_rounds: Rounds, seed: Int) -> Machine {

@@ -1,4 +1,5 @@
-import ./fixtures { bully, calculating, known_rates, seats_of, waiting }
+import random
+import ./fixtures { bully, calculating, known_rates, random_plan, seats_of, waiting }
 
 const stranger: Kind = 5
 
@@ -29,4 +30,23 @@ test "a sample doesn't bench a task that's due" {
 test "a pairing that's about to run anyway isn't sampled" {
   var plan = Plan(2, seats_of([stranger; 4]))
   expect take_sample(edit plan, known_rates(), 2, 100) == []
+}
+
+test "the pairs given up are just those of the cores that a sample marks" (seed: Int) {
+  var rng = random.new(seed), plan = random_plan(edit rng)
+  for core in 0..plan.cores {
+    if rng.chance(0.3) { plan.reserve(core, :fairness) }
+  }
+
+  before = plan.pairs()
+  given_up = take_sample(edit plan, known_rates(), 2, 100)
+  after = plan.pairs()
+  expect given_up.size == after.count(pair => pair.purpose is :sampling)
+  for core, pair in after {
+    if pair.purpose is :sampling {
+      expect before[core].purpose is :throughput and given_up.has(before[core])
+    } else {
+      expect pair == before[core]
+    }
+  }
 }

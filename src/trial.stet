@@ -8,9 +8,13 @@ pub fn Trial.new(tasks: Count, phase_rounds: Rounds, seed: Int) -> Trial {
   Trial { machine: Machine(tasks, phase_rounds, seed), score: Score(tasks) }
 }
 
+pub spec fn Trial.rounds_played(self) -> Int { @machine.round }
+
 pub data Round { ready: List<Bool>, pairs: List<Pair>, readings: List<Reading> }
 
 pub fn Trial.play<P: Policy>(edit self, edit policy: P) -> Round uses nothing {
+  claim @rounds_played() == (old self).rounds_played() + 1
+  claim @score.progress == old @score.progress + result.readings.sum(reading => reading.progress)
   claim result.ready == (old @machine).ready()
   claim every task: Task {
     times_read(result.readings, task) == threads_given(result.pairs, task)
