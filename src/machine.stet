@@ -3,7 +3,7 @@ import random
 import ./hardware {
   Count, Pair, Percent, Progress, Reading, Rounds, Task, full_speed, threads_given, times_read,
 }
-import ./workload { Demand, Phase, Program }
+import ./workload { Demand }
 
 const phases_per_batch = 4
 const demand_spread = 8  // How far a demand may be from what's typical of its phase, in points.
@@ -12,7 +12,7 @@ const speed_noise = 40   // How far a shared round's progress may be from its me
 
 // A task works through batches of reads, and waits for input after each.
 type Worker {
-  program: Program,
+  task: Task,
   // Only `enter_phase` draws from this, so a task has the same life however it's scheduled.
   life: random.Rng,
   phases_begun: Int,
@@ -92,7 +92,7 @@ fn Worker.new(task: Task, phase_rounds: Rounds, seed: Int) -> Worker {
   var life = random.stream(seed, task)
   phases_begun = life.below(phases_per_batch)
   percent_left = life.between(1, 100)
-  var worker = Worker { program: workload.program_of(task), life, phases_begun }
+  var worker = Worker { task, life, phases_begun }
   worker.enter_phase(phase_rounds)
   Worker { ..worker, work_left: worker.work_left * percent_left / 100, ready_at: 0 }
 }
@@ -102,19 +102,18 @@ fn Worker.enter_phase(edit self, phase_rounds: Rounds) {
     @ready_at += @life.between(1, phase_rounds.ceil_div(2))
   }
 
-  phase = if @phases_begun % 2 == 0 { @program.opening } else { @program.closing }
-  @demand = draw_demand(edit @life, phase)
+  @demand = draw_demand(edit @life, workload.typical_demand(@task, @phases_begun))
   mean_work = phase_rounds * full_speed
   @work_left += @life.between(mean_work / 2, mean_work * 3 / 2)
   @phases_begun += 1
 }
 
-fn draw_demand(edit rng: random.Rng, phase: Phase) -> Demand {
+fn draw_demand(edit rng: random.Rng, typical: Demand) -> Demand {
   Demand {
-    scalar: vary(edit rng, phase.scalar, demand_spread),
-    vector: vary(edit rng, phase.vector, demand_spread),
-    memory: vary(edit rng, phase.memory, demand_spread),
-    cache: vary(edit rng, phase.cache, demand_spread),
+    scalar: vary(edit rng, typical.scalar, demand_spread),
+    vector: vary(edit rng, typical.vector, demand_spread),
+    memory: vary(edit rng, typical.memory, demand_spread),
+    cache: vary(edit rng, typical.cache, demand_spread),
   }
 }
 

@@ -4,7 +4,8 @@ import ./hardware { Percent, Progress, Task, full_speed }
 // How much a task would use, if it ran alone, of each thing that a core's threads share.
 pub data Demand { scalar: Percent, vector: Percent, memory: Percent, cache: Percent }
 
-pub table Phase | scalar: Percent | vector: Percent | memory: Percent | cache: Percent {
+// These tables are private, since the limits in package.stet can only hide functions.
+table Phase     | scalar: Percent | vector: Percent | memory: Percent | cache: Percent {
   scale_signal  | 60              | 38              | 12              | 15
   run_network   | 20              | 88              | 12              | 25
   find_seeds    | 12              | 8               | 88              | 45
@@ -20,19 +21,28 @@ pub table Phase | scalar: Percent | vector: Percent | memory: Percent | cache: P
 }
 
 // A program alternates between two phases. kmers is a bad partner for everyone in both of its.
-pub table Program | opening: Phase | closing: Phase {
-  basecall        | :scale_signal  | :run_network
-  align           | :find_seeds    | :extend_seeds
-  sort            | :sort_block    | :merge_blocks
-  variants        | :build_graph   | :score_alleles
-  compress        | :find_matches  | :write_codes
-  index           | :merge_blocks  | :find_seeds
-  kmers           | :hash_kmers    | :count_kmers
+table Program | opening: Phase | closing: Phase {
+  basecall    | :scale_signal  | :run_network
+  align       | :find_seeds    | :extend_seeds
+  sort        | :sort_block    | :merge_blocks
+  variants    | :build_graph   | :score_alleles
+  compress    | :find_matches  | :write_codes
+  index       | :merge_blocks  | :find_seeds
+  kmers       | :hash_kmers    | :count_kmers
 }
 
-pub fn program_of(task: Task) -> Program { Program.all[Int(task) % Program.all.size] }
+fn program_of(task: Task) -> Program { Program.all[Int(task) % Program.all.size] }
 
 pub fn name_of(task: Task) -> Text { "{program_of(task).name}-{task}" }
+
+pub fn typical_demand(task: Task, phases_begun: Int) -> Demand {
+  program = program_of(task)
+  typical(if phases_begun % 2 == 0 { program.opening } else { program.closing })
+}
+
+fn typical(phase: Phase) -> Demand {
+  Demand { scalar: phase.scalar, vector: phase.vector, memory: phase.memory, cache: phase.cache }
+}
 
 // Returns a task's mean progress in a round beside this partner.
 pub fn speed_beside(own: Demand, partner: Demand) -> Progress {

@@ -1,13 +1,14 @@
-fn typical(phase: Phase) -> Demand {
-  Demand { scalar: phase.scalar, vector: phase.vector, memory: phase.memory, cache: phase.cache }
-}
-
 fn together(a: Phase, b: Phase) -> Int {
   speed_beside(typical(a), typical(b)) + speed_beside(typical(b), typical(a))
 }
 
 expect name_of(0) == "basecall-0"
 expect name_of(8) == "align-8"
+
+test "a task alternates between its program's phases" {
+  expect List.filled_by(3, begun => typical_demand(8, begun))
+    == [typical(:find_seeds), typical(:extend_seeds), typical(:find_seeds)]
+}
 
 test "calculating goes well with waiting for memory, and neither goes well with itself" {
   expect together(:run_network, :find_seeds) > 1500
