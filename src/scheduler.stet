@@ -66,6 +66,7 @@ pub Scheduler is Policy {
     // Every round looks for both kinds of swap, and judges each by the learned table.
     claim matching.swap_between_cores called and bench.bring_in_partners called
     claim before Plan.swap_for_throughput(_, judged_by, _, _) { identical(judged_by, old @rates) }
+    claim before bench.bring_in_partners(_, _, tolerance) { tolerance == old @settings.tolerance }
 
     // Unless it samples, a round leaves the pairs that fairness chose only for a higher estimate.
     claim any Scheduler.fair_plan returned fair {
@@ -149,6 +150,7 @@ fn Scheduler.fair_plan(self, line: [Task], due_count: Size) -> Plan {
   proved require due_count <= 2 * @turns.cores and every task: Task { line.count_of(task) <= 1 }
   claim result.cores == @turns.cores and seats_everyone(result, line, due_count)
   claim have_kinds(result.seats, @kinds)
+  claim fairness.give_gentle_partners(rates: @rates, tolerance: @settings.tolerance) called
 
   due = @seats_for(line[..due_count], is_due: true)
   others = @seats_for(line[due_count..], is_due: false)

@@ -149,6 +149,19 @@ test "a round brings in waiting tasks that are better partners" {
   }
 }
 
+test "a pairing that the matching avoids is sampled as soon as its reading is stale" {
+  (cores, resample) = (each(2, 6, 32), each(3, 10))
+  var scheduler = Scheduler(Settings { tasks: 2 * cores, cores, promise: 1, resample })
+  scheduler.rates = known_rates()  // Its readings are from round 1.
+  scheduler.kinds = List.filled(cores, calculating) + List.filled(cores, waiting)
+  ready = List.filled(2 * cores, true)
+  for round in 1..=resample + 2 {
+    pairs = scheduler.choose(ready).pairs
+    expect pairs.any(pair => pair.purpose is :sampling) == (round - 1 > resample)
+    scheduler.observe(ready, [])
+  }
+}
+
 test "the counters so far, with no machine behind them, give the same decisions" (seed: Int) {
   var rng = random.new(seed)
   settings = random_settings(edit rng)
