@@ -87,6 +87,8 @@ pub Scheduler is Policy {
     @turns.advance(line, plan.on_bench(ready.size))
 
     pairs = plan.pairs()
+
+    // The swaps compare plans' totals, and the claim compares the estimates of their pairs.
     proof total_is_estimate(fair, fair.pairs(), @kinds, @rates)
     proof total_is_estimate(plan, pairs, @kinds, @rates)
     Choice { pairs, given_up }

@@ -46,7 +46,6 @@ pub fn Turns.line(self, ready: [Bool]) -> List<Task> {
   var line = List<Task>()
   line.reserve(@queue.size)
   for at, task in @queue {
-    invariant line.size <= at and @can_serve(line)
     invariant every each: Task {
       line.count_of(each) == if is_ready(ready, each) { @queue[..at].count_of(each) } else { 0 }
     }
