@@ -6,8 +6,13 @@
 - **How many rounds are promised?** The spec gives no number, so `--promise` does. The default is
   twice the fewest rounds in which the threads can serve every task.
 - **Which wins, the promise or making up a slowdown?** The promise. One with no slack, such as 16
-  tasks on 4 cores within 2 rounds, forces equal turns. Only gentler partners are then left to give,
-  and the lag of a task that's slow beside everyone keeps growing. The report shows that lag.
+  tasks on 4 cores within 2 rounds, forces equal turns. Only gentler partners, and the turns of
+  tasks that aren't ready, are then left to give, and the lag of a task that's slow beside everyone
+  keeps growing. It can with little slack too, as for 28 tasks on 1 core within 15 rounds.
+- **Does "as far as rule 2 allows" ask for planning ahead?** Taken here as no: in each round, the
+  promise takes the fewest threads that it can, and debts get the rest. On one core, a promise with
+  no slack also fixes the pairs until a task waits for input, however their phases change. Lag can
+  then pass arbitrary pairing's, as it often does for 4 tasks within 2 rounds.
 - **What do the counters count?** Progress is counted in thousandths of what the task would do in a
   round with a core to itself. Real hardware would need that speed to be measured first.
 
@@ -22,6 +27,7 @@
 
 ## Other rules
 - "Within N rounds" counts the round in which the task runs, so the longest wait is N - 1.
+- No turn is saved for a task that isn't ready. Its wait starts again when it's ready.
 - A promise that no scheduler could keep is refused with exit code 2, as is any other bad option.
 - The options' upper limits are there to keep a run's totals within 64 bits.
 - Tasks never finish. After each four phases, a task waits for input. It isn't ready then, and earns
