@@ -1,4 +1,3 @@
-import arrays
 import random
 import ./arbitrary { Arbitrary }
 import ./fixtures { calculating, fewest_to_run, known_rates, waiting }
@@ -109,9 +108,8 @@ test "whatever the promise, the threads that it leaves free are used to repay de
 }
 
 fn Scheduler.core_estimate(self, a: Task?, b: Task?) -> Int {
-  [first, second] =
-    arrays.map([a, b], thread => thread.map(task => @kinds[task]) else Kind(rates.idle))
-  @rates.beside(first, second) + @rates.beside(second, first)
+  kinds = [a, b].map(thread => thread.map(task => @kinds[task]) else Kind(rates.idle))
+  @rates.beside(kinds[0], kinds[1]) + @rates.beside(kinds[1], kinds[0])
 }
 
 test "a round that brings in no waiting task leaves no gain from swapping between cores" {
