@@ -47,3 +47,18 @@ test "the baseline favors no partner" {
   // Each of the 15 pairs is expected 200 times.
   expect met.size == 15 and met.values().all(count => 160 < count < 240)
 }
+
+test "the baseline favors no partner, however many tasks have to wait" {
+  cores = each(1..=4)
+  tasks = cores + each(1..=10)
+  (possible, shared_cores) = (tasks * (tasks - 1) / 2, min(tasks - cores, cores))
+  var policy = Arbitrary(cores, 1), met = Map<List<Task>, Int>()
+  for _ in 0..500 * possible / shared_cores {
+    for pair in policy.choose(List.filled(tasks, true)).pairs {
+      partners = running([pair])
+      if partners.size == 2 { met.increment(partners) }
+    }
+  }
+
+  expect met.size == possible and met.values().all(count => 400 < count < 600)
+}
