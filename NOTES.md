@@ -34,6 +34,8 @@
   nothing, but keeps what it's owed.
 - Tasks are dealt in turn from seven programs. The seventh, kmers, is a bad partner for everyone.
 - Arbitrary pairing gives ready tasks equal turns, spreads them over the cores and pairs them at random.
+  It keeps the same promise. If that has no slack, the order of its turns is drawn only once, so on
+  few cores the gain depends more on the seed.
 - The cost of sampling is the true progress of the pairs that samples replaced, less the samples'
   own. The scheduler never sees it, and it's negative if the samples were the better pairs.
 - Nothing is sampled if there's a core for every task.

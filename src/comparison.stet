@@ -30,7 +30,7 @@ pub fn Comparison.new(settings: Settings, phase_rounds: Rounds, seed: Int) -> Co
   Comparison {
     scheduler: Scheduler(settings),
     learned: start,
-    arbitrary: Arbitrary(settings.cores, seed),
+    arbitrary: Arbitrary(settings.tasks, settings.cores, settings.promise, seed),
     baseline: start,
   }
 }

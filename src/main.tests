@@ -64,7 +64,8 @@ test "the trace bears out the reported waits and samples" with scenarios {
 
 // What a run with --trace should print, with one space between words.
 fn expected_lines(settings: Settings, phase: Rounds, seed: Int, rounds: Size) -> List<Text> {
-  var learner = scheduler.Scheduler(settings), arbitrary = Arbitrary(settings.cores, seed)
+  var learner = scheduler.Scheduler(settings)
+  var arbitrary = Arbitrary(settings.tasks, settings.cores, settings.promise, seed)
   learned = model.play(edit learner, settings.tasks, phase, seed, rounds)
   baseline = model.play(edit arbitrary, settings.tasks, phase, seed, rounds)
 

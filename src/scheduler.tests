@@ -203,7 +203,7 @@ test "learned pairing beats arbitrary pairing" {
   seed = each(1..=3)
   (tasks, cores, promise, least_percent) = each((7, 1, 8, 100), (14, 4, 4, 104), (8, 4, 2, 107))
   learned = score_of(Scheduler(Settings { tasks, cores, promise }), tasks, seed)
-  baseline = score_of(Arbitrary(cores, seed), tasks, seed)
+  baseline = score_of(Arbitrary(tasks, cores, promise, seed), tasks, seed)
   expect learned.progress * 100 > baseline.progress * least_percent
 }
 
@@ -212,14 +212,14 @@ test "unfair slowdown is made up, even when there are threads for all" {
   promise = 2 * turns.shortest_promise(tasks, cores)
   expect score_of(Scheduler(Settings { tasks, cores, promise, tolerance: 3 }), tasks, 1).worst_lag
     < 7000.0
-  expect score_of(Arbitrary(cores, 1), tasks, 1).worst_lag > 20_000.0
+  expect score_of(Arbitrary(tasks, cores, promise, 1), tasks, 1).worst_lag > 20_000.0
 }
 
 test "a promise with no slack still gives a blocked task's turns to those that are owed" {
   (tasks, cores, most_percent) = each((14, 1, 90.0), (8, 2, 60.0), (16, 4, 60.0))
   settings = Settings { tasks, cores, promise: tasks / (2 * cores) }
   learned = score_of(Scheduler(settings), tasks, 1, rounds: 2000)
-  baseline = score_of(Arbitrary(cores, 1), tasks, 1, rounds: 2000)
+  baseline = score_of(Arbitrary(tasks, cores, settings.promise, 1), tasks, 1, rounds: 2000)
   expect learned.worst_lag * 100.0 < baseline.worst_lag * most_percent
   expect learned.longest_wait < settings.promise
 }

@@ -18,13 +18,13 @@ test "a wait ends when its task stops being ready" {
 }
 
 test "with a core each, no task waits or lags" (seed: Int) {
-  var trial = Trial(5, 4, seed), policy = Arbitrary(5, seed)
+  var trial = Trial(5, 4, seed), policy = Arbitrary(5, 5, 2, seed)
   for _ in 0..40 { _ = trial.play(edit policy) }
   expect (trial.score.longest_wait, trial.score.worst_lag) == (0, 0.0)
 }
 
 test "equal turns don't give equal progress" {
-  var trial = Trial(14, 40, 1), policy = Arbitrary(4, 1)
+  var trial = Trial(14, 40, 1), policy = Arbitrary(14, 4, 2, 1)
   for _ in 0..500 { _ = trial.play(edit policy) }
   expect trial.score.longest_wait == 1
   expect trial.score.worst_lag > 30_000.0
