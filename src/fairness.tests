@@ -24,6 +24,11 @@ test "past twice the tolerance, a task gets a core to itself" {
   expect line_up(1, 5, [due], [owed(1, 0)]).pairs() == [Pair { first: 0, second: none }]
 }
 
+test "a task that's due doesn't get a core to itself ahead of one that's owed more" {
+  due = Seat { ..owed(0, 10_001), is_due: true }
+  expect line_up(1, 5, [due], [owed(1, 99_000)]).pairs() == [Pair { first: 1, second: 0 }]
+}
+
 test "no debt takes the thread of a task that's due" {
   due = Seat { ..owed(1, 0), is_due: true }
   expect line_up(1, 5, [due], [owed(0, 99_000)]).pairs() == [Pair { first: 0, second: 1 }]
