@@ -107,6 +107,30 @@ test "whatever the promise, the threads that it leaves free are used to repay de
   }
 }
 
+test "while a task waits, a thread is idle only for one that's as far behind" (seed: Int) {
+  var rng = random.new(seed)
+  (cores, promise) = (rng.between(1, 3), rng.between(1, 5))
+
+  // Only with few turns to spare are tasks both due and far behind.
+  tasks = 2 * cores * promise - rng.below(2)
+  var scheduler = Scheduler(Settings { tasks, cores, promise, tolerance: 1 })
+  for _ in 0..150 {
+    ready = List.filled_by(tasks, _ => not rng.chance(0.03))
+    owed = scheduler.ledger.owed
+    pairs = scheduler.choose(ready).pairs
+    readings = hostile_readings(edit rng, pairs)
+    for task, is_ready in ready {
+      if not is_ready or readings.any(reading => reading.task == task) { continue }
+      expect pairs.all(pair => pair is not Pair { first: none, second: none, .. })
+      for reading in readings {
+        if reading.partner is none { expect owed[reading.task] >= max(owed[task], 2001) }
+      }
+    }
+
+    scheduler.observe(ready, readings)
+  }
+}
+
 fn Scheduler.core_estimate(self, a: Task?, b: Task?) -> Int {
   kinds = [a, b].map(thread => thread.map(task => @kinds[task]) else Kind(rates.idle))
   @rates.beside(kinds[0], kinds[1]) + @rates.beside(kinds[1], kinds[0])
