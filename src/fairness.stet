@@ -27,13 +27,21 @@ pub fn line_up(
     seat == empty_seat or (old due).has(seat) or (old others).has(seat)
   }
 
+  // A task that's due is sure of one thread. For a second, it competes with the others by debt.
+  var wanting_core = due.filter(seat => deserves_core(seat, tolerance))
+  wanting_core.sort_by_int(seat => seat.owed)
   others.sort_by_int(seat => -seat.owed)
-  var room = 2 * cores - due.size - due.count(seat => deserves_core(seat, tolerance)), admitted = 0
+  var room = 2 * cores - due.size, admitted = 0
   while room > 0 and admitted < others.size {
     invariant due.size + admitted + max(room, 0) <= 2 * cores
 
-    room -= if deserves_core(others[admitted], tolerance) { 2 } else { 1 }
-    admitted += 1
+    if wanting_core.last() is some(seat) and seat.owed >= others[admitted].owed {
+      _ = wanting_core.pop()
+      room -= 1
+    } else {
+      room -= if deserves_core(others[admitted], tolerance) { 2 } else { 1 }
+      admitted += 1
+    }
   }
 
   var seats = due
