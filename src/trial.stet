@@ -15,6 +15,8 @@ pub data Round { ready: List<Bool>, pairs: List<Pair>, readings: List<Reading> }
 pub fn Trial.play<P: Policy>(edit self, edit policy: P) -> Round uses nothing {
   claim @rounds_played() == (old self).rounds_played() + 1
   claim @score.progress == old @score.progress + result.readings.sum(reading => reading.progress)
+  claim any Machine.run returned counted { counted == result.readings }
+  claim Machine.run.calls.size == 1
   claim result.ready == (old @machine).ready()
   claim every task: Task {
     times_read(result.readings, task) == threads_given(result.pairs, task)
