@@ -20,17 +20,44 @@ test "counters are close to the hidden demands" (seed: Int) {
   }
 }
 
+test "a pair's true progress is the mean of what it makes" {
+  (first, second) = (u32(each(0..7)), u32(each(7..14)))
+  pair = each(Pair { first, second }, Pair { first, second: none }, Pair { first: none, second })
+  var machine = Machine(14, 1_000_000, 1), made = 0
+  for _ in 0..400 { made += machine.run([pair]).sum(reading => reading.progress) }
+  expect (made / 400 - machine.true_progress(pair)).abs() <= 5
+}
+
+test "a phase has the work that was asked for on average, however slowly it's done" {
+  (phase_rounds, is_shared) = (each(4, 10), each(false, true))
+  var machine = Machine(2, phase_rounds, 1), made = 0
+  last_phase = machine.workers[0].phases_begun + 1000
+  while machine.workers[0].phases_begun < last_phase {
+    for reading in machine.run([first_task_pair(machine, is_shared)]) {
+      if reading.task == 0 { made += reading.progress }
+    }
+  }
+
+  expected = 1000 * phase_rounds * full_speed
+  expect (made - expected).abs() < expected / 25
+}
+
+// Task 0, alone or beside task 1, as far as they're ready.
+fn first_task_pair(machine: Machine, is_shared: Bool) -> Pair {
+  ready = machine.ready()
+  first: Task? = if ready[0] { 0 } else { none }
+  second: Task? = if ready[1] and is_shared { 1 } else { none }
+  Pair { first, second }
+}
+
 // Runs task 0 whenever it's ready. Returns its first 12 demands, and how many rounds it was
 // blocked.
 fn life_of_first_task(seed: Int, is_shared: Bool) -> (List<Demand>, Int) {
   var machine = Machine(2, 6, seed), demands = List<Demand>(), blocked = 0
   while demands.size < 12 {
-    ready = machine.ready()
     if demands.last() != machine.workers[0].demand { demands.push(machine.workers[0].demand) }
-    blocked += Int(not ready[0])
-    first: Task? = if ready[0] { 0 } else { none }
-    second: Task? = if ready[1] and is_shared { 1 } else { none }
-    _ = machine.run([Pair { first, second }])
+    blocked += Int(not machine.ready()[0])
+    _ = machine.run([first_task_pair(machine, is_shared)])
   }
 
   (demands, blocked)
