@@ -25,11 +25,12 @@ test "no core is shared while another is empty" (seed: Int) {
 
 test "the baseline wastes no thread or core, and keeps any promise, even the shortest" (seed: Int) {
   var rng = random.new(seed)
-  (tasks, cores) = (rng.between(1, 100), rng.between(1, 40))
+  (tasks, cores) = (rng.between(1, 100), rng.between(1, each(3, 40)))
   promise = turns.shortest_promise(tasks, cores) + each(0, 1, 5)
+  block_chance = each(0.0, 0.1)
   var policy = Arbitrary(tasks, cores, promise, seed), last_served = List.filled(tasks, 0)
   for round in 1..=30 {
-    ready = List.filled_by(tasks, _ => not rng.chance(0.1))
+    ready = List.filled_by(tasks, _ => not rng.chance(block_chance))
     ready_count = ready.count(is_ready => is_ready)
     pairs = policy.choose(ready).pairs
     ran = running(pairs)
