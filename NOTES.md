@@ -8,11 +8,17 @@
 - **Which wins, the promise or making up a slowdown?** The promise. One with no slack, such as 16
   tasks on 4 cores within 2 rounds, forces equal turns. Only gentler partners, and the turns of
   tasks that aren't ready, are then left to give, and the lag of a task that's slow beside everyone
-  keeps growing. It can with little slack too, as for 28 tasks on 1 core within 15 rounds.
+  keeps growing. It can with little slack too, as for 28 tasks on 1 core within 15 rounds, or 63 on
+  16 within 2. The alternative is to refuse such a promise, or to warn of it.
 - **Does "as far as rule 2 allows" ask for planning ahead?** Taken here as no: in each round, the
   promise takes the fewest threads that it can, and debts get the rest. On one core, a promise with
   no slack also fixes the pairs until a task waits for input, however their phases change. Lag can
-  then pass arbitrary pairing's, as it often does for 4 tasks within 2 rounds.
+  then pass arbitrary pairing's, as it often does for 14 tasks within 7 rounds. With long phases,
+  neither side gets to choose its pairs there, and the printed gain is luck.
+- **Should a gentle partner be fetched from the waiting tasks?** Taken here as no: the free threads
+  go by debt, and partners come from the half of the running tasks that's owed less. On one core that
+  leaves no choice, so two kmers can be paired "for fairness". Fetching one usually lowers the lag
+  under a promise with a little slack, but makes a task that's further behind give up its turn.
 - **What do the counters count?** Progress is counted in thousandths of what the task would do in a
   round with a core to itself. Real hardware would need that speed to be measured first.
 
@@ -33,6 +39,8 @@
 - Tasks never finish. After each four phases, a task waits for input. It isn't ready then, and earns
   nothing, but keeps what it's owed.
 - Tasks are dealt in turn from seven programs. The seventh, kmers, is a bad partner for everyone.
+- A shared core's progress varies by up to 4% in each round, and the two sides don't get the same
+  luck. So even the same pairs can show a small gain or loss.
 - Arbitrary pairing gives ready tasks equal turns, spreads them over the cores and pairs them at random.
   It keeps the same promise. If that has no slack, the order of its turns is drawn only once, so on
   few cores the gain depends more on the seed.
