@@ -1,44 +1,49 @@
 # Notes
 
 ## Open questions about the spec
-- **What is an unfair slowdown?** Taken here as making less progress than the other tasks that were
-  ready in the same rounds. Making it up can cost throughput, and fairness wins.
-- **How many rounds are promised?** The spec gives no number, so `--promise` does. The default is
-  twice the fewest rounds in which the threads can serve every task.
-- **Which wins, the promise or making up a slowdown?** The promise. One with no slack, such as 16
-  tasks on 4 cores within 2 rounds, forces equal turns. Only gentler partners, and the turns of
-  tasks that aren't ready, are then left to give, and the lag of a task that's slow beside everyone
-  keeps growing. It can with little slack too, as for 28 tasks on 1 core within 15 rounds, or 63 on
-  16 within 2. The alternative is to refuse such a promise, or to warn of it.
-- **Does "as far as rule 2 allows" ask for planning ahead?** Taken here as no: in each round, the
-  promise takes the fewest threads that it can, and debts get the rest. On one core, a promise with
-  no slack also fixes the pairs until a task waits for input, however their phases change. Lag can
-  then pass arbitrary pairing's, as it often does for 14 tasks within 7 rounds. With long phases,
-  neither side gets to choose its pairs there, and the printed gain is luck.
-- **Should a gentle partner be fetched from the waiting tasks?** Taken here as no: the free threads
-  go by debt, and partners come from the half of the running tasks that's owed less. On one core that
-  leaves no choice, so two kmers can be paired "for fairness". Fetching one usually lowers the lag
-  under a promise with a little slack, but makes a task that's further behind give up its turn.
-- **What do the counters count?** Progress is counted in thousandths of what the task would do in a
-  round with a core to itself. Real hardware would need that speed to be measured first.
+None. The owner has accepted the answers under "Settled by the owner".
 
 ## Rules that must always hold
-1. Pairing decisions use only the counters observed so far.
+1. Pairing decisions use only how many tasks there are, which are ready, and the counters observed so
+   far. The scheduler knows nothing else from a pipeline's file.
 2. Every ready task runs within the promised number of rounds, even if it's a bad partner for everyone.
 3. A swap made to improve throughput raises the estimated total.
-4. No task runs on two threads at once, or while it isn't ready.
-5. Progress that a task loses unfairly is never forgotten, and is made up as far as rule 2 allows.
+4. No task runs on two threads at once, or while it isn't ready. On both sides, a pipeline's task
+   never runs before its round, before its `after` tasks have finished, or once its work is done.
+5. Progress that a task loses unfairly is never forgotten, and is made up as far as rule 2 allows,
+   until the task finishes. It then keeps its final lag.
 6. The comparison is honest: both ways of pairing get the same tasks, phases and cores, and the
    learned throughput includes what sampling and fairness cost.
+7. Every accepted pipeline finishes, with all its work done and the promise kept.
+8. No core is shared, even for a sample, in a round with a core for every ready task.
 
 ## Other rules
+### Settled by the owner
+- An unfair slowdown is making less progress than the other tasks that were ready in the same rounds.
+  Making it up can cost throughput, and fairness wins.
+- `--promise` says how many rounds are promised. The default is twice the fewest rounds in which the
+  threads can serve every task.
+- The promise wins over making up a slowdown. A tight promise that can be kept is neither refused nor
+  warned of. One with no slack, such as 16 tasks on 4 cores within 2 rounds, forces equal turns. Only
+  gentler partners, and the turns of tasks that aren't ready, are then left to give, and the lag of a
+  task that's slow beside everyone keeps growing. It can with little slack too, as for 28 tasks on 1
+  core within 15 rounds, or 63 on 16 within 2.
+- "As far as rule 2 allows" asks for no planning ahead: in each round, the promise takes the fewest
+  threads that it can, and debts get the rest. On one core, a promise with no slack also fixes the
+  pairs until a task stops being ready, however their phases change. Lag can then pass arbitrary
+  pairing's, as it often does for 14 tasks within 7 rounds. With long phases, neither side gets to
+  choose its pairs there, and the printed gain is luck.
+- No gentle partner is fetched from the waiting tasks. The free threads go by debt, and partners come
+  from the half of the running tasks that's owed less. On one core that leaves no choice, so two
+  kmers can be paired "for fairness".
+- Progress is counted in thousandths of what the task would do in a round with a core to itself.
+
+### In every run
 - "Within N rounds" counts the round in which the task runs, so the longest wait is N - 1.
 - No turn is saved for a task that isn't ready. Its wait starts again when it's ready.
-- A promise that no scheduler could keep is refused with exit code 2, as is any other bad option.
+- A promise that no scheduler could keep with every task ready is refused with exit code 2, as is any
+  other bad option.
 - The options' upper limits are there to keep a run's totals within 64 bits.
-- Tasks never finish. After each four phases, a task waits for input. It isn't ready then, and earns
-  nothing, but keeps what it's owed.
-- Tasks are dealt in turn from seven programs. The seventh, kmers, is a bad partner for everyone.
 - A shared core's progress varies by up to 4% in each round, and the two sides don't get the same
   luck. So even the same pairs can show a small gain or loss.
 - Arbitrary pairing gives ready tasks equal turns, spreads them over the cores and pairs them at random.
@@ -46,4 +51,17 @@
   few cores the gain depends more on the seed.
 - The cost of sampling is the true progress of the pairs that samples replaced, less the samples'
   own. The scheduler never sees it, and it's negative if the samples were the better pairs.
-- Nothing is sampled if there's a core for every task.
+
+### In the built-in mix
+- Tasks never finish. After each four phases, a task waits for input. It isn't ready then, and earns
+  nothing, but keeps what it's owed.
+- Tasks are dealt in turn from seven programs. The seventh, kmers, is a bad partner for everyone.
+
+### With `--pipeline`
+- No word is reserved, so a task can be called `at` or `after`. A task and a phase can share a name,
+  and capitals make a name different.
+- A task can be named twice in one `after`, which changes nothing. A number can have leading zeros.
+- White space is spaces, tabs, carriage returns and form feeds. A comment can start in the middle of a
+  word, and can hold any bytes. A byte-order mark at the start of the file is skipped.
+- There's no limit on a line's length, on a task's phases or on a run's rounds.
+- Rounds with nothing ready count toward `--resample`.
