@@ -81,7 +81,7 @@ pub Scheduler is Policy {
     spec fair = plan
     matching.swap_between_cores(edit plan, @rates)
     bench.bring_in_partners(edit plan, @rates, @settings.tolerance)
-    given_up = @sample(edit plan)
+    given_up = @sample(edit plan, line.size)
     proof reseating_keeps_everyone(fair, plan, line, due_count)
     proof bench_has_the_rest(plan, line, due_count)
     @turns.advance(line, plan.on_bench(ready.size))
@@ -114,12 +114,12 @@ pub Scheduler is Policy {
   }
 }
 
-fn Scheduler.sample(self, edit plan: Plan) -> List<Pair> {
+fn Scheduler.sample(self, edit plan: Plan, ready_count: Size) -> List<Pair> {
   claim plan.is_reseating_of(old plan)
   claim if result.is_empty() { plan == old plan }
 
-  // If no core will ever have to be shared, a sample can't repay its cost.
-  if @settings.tasks <= @settings.cores { return [] }
+  // While there's a core for every ready task, none is shared, even for a sample.
+  if ready_count <= @settings.cores { return [] }
   sampling.take_sample(edit plan, @rates, @rounds_observed + 1, @settings.resample)
 }
 

@@ -131,6 +131,34 @@ test "while a task waits, a thread is idle only for one that's as far behind" (s
   }
 }
 
+test "with a core for every ready task, each runs alone, whatever came before" (seed: Int) {
+  var rng = random.new(seed)
+  settings = random_settings(edit rng)
+  var scheduler = Scheduler(settings)
+  for _ in 0..60 {
+    // The crowded rounds leave debts and stale readings for the others.
+    ready_count = if rng.chance(0.6) { settings.tasks } else { rng.between(0, settings.cores) }
+    var ready = List.filled_by(settings.tasks, task => task < ready_count)
+    rng.shuffle(edit ready)
+    choice = scheduler.choose(ready)
+    readings = hostile_readings(edit rng, choice.pairs)
+    if ready_count <= settings.cores {
+      expect readings.size == min(ready_count, settings.tasks)
+      expect readings.all(reading => reading.partner is none) and choice.given_up.is_empty()
+    }
+
+    scheduler.observe(ready, readings)
+  }
+}
+
+test "sampling starts with one more ready task than there are cores" {
+  ready_count = each(2, 3)
+  var scheduler = Scheduler(Settings { tasks: 4, cores: 2, promise: 2 })
+  scheduler.kinds = [0, 1, 2, 3]
+  pairs = scheduler.choose(List.filled_by(4, task => task < ready_count)).pairs
+  expect pairs.any(pair => pair.purpose is :sampling) == (ready_count == 3)
+}
+
 fn Scheduler.core_estimate(self, a: Task?, b: Task?) -> Int {
   kinds = [a, b].map(thread => thread.map(task => @kinds[task]) else Kind(rates.idle))
   @rates.beside(kinds[0], kinds[1]) + @rates.beside(kinds[1], kinds[0])
