@@ -1,12 +1,15 @@
 // All that a scheduler and the machine have in common: pairs go in, and counters come out.
 
-// These two limits keep a whole run's progress, at most 10^18, inside an Int.
+// These two limits keep the built-in mix's progress, at most 10^18, inside an Int.
 pub const max_count = 1_000_000
 pub const max_rounds = 1_000_000_000
 
 // A number of tasks or of cores.
 pub type Count = Int where 1 <= it <= max_count
 pub type Rounds = Int where 1 <= it <= max_rounds
+
+// Rounds are numbered from 1. A pipeline runs until it's done, which may be after `max_rounds`.
+pub type RoundNumber = Int where it >= 1
 
 // Tasks are numbered from 0.
 pub type Task = u32

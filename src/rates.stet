@@ -1,6 +1,6 @@
 // The table of observed progress. It has a cell for each two kinds of task, and not for each two
 // tasks, so its size is fixed, and a task that enters a new phase brings no stale row with it.
-import ./hardware { Percent, Progress, Rounds, full_speed }
+import ./hardware { Percent, Progress, RoundNumber, full_speed }
 
 const levels = 4
 
@@ -33,7 +33,7 @@ const recent_rounds = 8
 
 pub type Rates {
   progress: [[u16; kind_count]; kind_count],
-  last_round: [[u32; kind_count]; kind_count],  // Rounds count from 1, and 0 means never.
+  last_round: [[Int; kind_count]; kind_count],  // Rounds count from 1, and 0 means never.
 }
 
 pub fn Rates.new() -> Rates {
@@ -52,12 +52,12 @@ pub const max_together = 2 * Int(u16.max_value())
 // Estimates a whole core's progress in a round.
 pub fn Rates.together(self, a: Kind, b: Kind) -> Int { @beside(a, b) + @beside(b, a) }
 
-pub fn Rates.last_seen(self, own: Kind, partner: Kind) -> Rounds? {
-  Rounds.of(@last_round[own][partner])
+pub fn Rates.last_seen(self, own: Kind, partner: Kind) -> RoundNumber? {
+  RoundNumber.of(@last_round[own][partner])
 }
 
 // Adds a reading to a moving average.
-pub fn Rates.record(edit self, own: Kind, partner: Kind, progress: Progress, round: Rounds) {
+pub fn Rates.record(edit self, own: Kind, partner: Kind, progress: Progress, round: RoundNumber) {
   claim min(progress, old @beside(own, partner)) <= @beside(own, partner)
   claim @beside(own, partner) <= max(progress, old @beside(own, partner))
 
@@ -69,5 +69,5 @@ pub fn Rates.record(edit self, own: Kind, partner: Kind, progress: Progress, rou
 
   estimate = @beside(own, partner)
   @progress[own][partner] = u16(estimate + (progress - estimate) / smoothing)
-  @last_round[own][partner] = u32(round)
+  @last_round[own][partner] = round
 }

@@ -1,11 +1,16 @@
 // Tries pairings that the matching wouldn't choose, so that the table doesn't stay wrong.
-import ./hardware { Pair, Rounds }
+import ./hardware { Pair, RoundNumber, Rounds }
 import ./plan { Plan }
 import ./rates { Kind, Rates, kind_count, unmeasured }
 
 // Makes at most one swap, to bring together the two kinds that have gone longest without a reading.
 // Kinds that have met in the last `resample` rounds don't qualify. Returns the pairs given up.
-pub fn take_sample(edit plan: Plan, rates: Rates, round: Rounds, resample: Rounds) -> List<Pair> {
+pub fn take_sample(
+  edit plan: Plan,
+  rates: Rates,
+  round: RoundNumber,
+  resample: Rounds,
+) -> List<Pair> {
   claim plan.is_reseating_of(old plan)
   claim if result.is_empty() { plan == old plan }
 
@@ -21,7 +26,7 @@ pub fn take_sample(edit plan: Plan, rates: Rates, round: Rounds, resample: Round
   given_up
 }
 
-fn stalest_swap(plan: Plan, rates: Rates, round: Rounds, resample: Rounds) -> (Size, Size)? {
+fn stalest_swap(plan: Plan, rates: Rates, round: RoundNumber, resample: Rounds) -> (Size, Size)? {
   claim if result is some((thread, other)) { plan.can_swap(thread, other) }
 
   census = Census(plan)

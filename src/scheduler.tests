@@ -245,6 +245,20 @@ test "a reading is filed under the phase that it shows" {
   expect (scheduler.rates.beside(3, 0), scheduler.rates.beside(3, 12)) == (900, 400)
 }
 
+test "learning and sampling go on however many rounds a run has" {
+  settings = Settings { tasks: 9, cores: 2, promise: 6, resample: 5 }
+  var rng = random.new(1), fresh = Scheduler(settings), aged = Scheduler(settings)
+  aged.rounds_observed = each(hardware.max_rounds, 1 << 32) - 20
+  fresh.rounds_observed = 20
+  for _ in 0..40 {
+    choice = fresh.choose([true; 9])
+    expect aged.choose([true; 9]) == choice
+    readings = hostile_readings(edit rng, choice.pairs)
+    fresh.observe([true; 9], readings)
+    aged.observe([true; 9], readings)
+  }
+}
+
 fn score_of<P: Policy>(take policy: P, tasks: Count, seed: Int, rounds: Size = 1000) -> Score {
   var trial = Trial(tasks, 40, seed)
   for _ in 0..rounds { _ = trial.play(edit policy) }
