@@ -40,6 +40,11 @@ pub fn typical_demand(task: Task, phases_begun: Int) -> Demand {
   typical(if phases_begun % 2 == 0 { program.opening } else { program.closing })
 }
 
+// The phases that a pipeline's file can use without defining them.
+pub fn built_in_phases() -> Map<Text, Demand> {
+  Map.of(Phase.all, phase => (Text(phase.name), typical(phase)))
+}
+
 fn typical(phase: Phase) -> Demand {
   Demand { scalar: phase.scalar, vector: phase.vector, memory: phase.memory, cache: phase.cache }
 }
