@@ -14,6 +14,7 @@ limits src/main.stet
   // Nor can it look up which program a task is, even by its name.
   only src/machine, src/pipeline, src/report may use src/workload.stet
   only src/main may use src/pipeline.stet
+  only src/machine, src/report may use src/execution.stet
   only src/main may use src/report.stet
   // A swap that may lower the estimated total is only for fairness or for a sample.
   only src/fairness, src/sampling may use src/plan.Plan.swap_onto_reserved
