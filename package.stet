@@ -7,14 +7,17 @@ limits src/main.stet
   only src/main may use ports
   // The scheduler can't look at the hidden contention, or try pairs on a machine of its own.
   only src/trial may use src/machine.Machine.new
+  only src/trial may use src/machine.Machine.for_pipeline
   only src/trial may use src/machine.Machine.true_progress
   only src/comparison may use src/trial.Trial.new
+  only src/comparison may use src/trial.Trial.for_pipeline
   only src/main may use src/comparison.Comparison.new
+  only src/main may use src/comparison.Comparison.for_pipeline
   only src/machine may use src/workload.speed_beside
-  // Nor can it look up which program a task is, even by its name.
+  // Nor can it look up which program a task is, even by its name, or anything in a pipeline's file.
   only src/machine, src/pipeline, src/report may use src/workload.stet
   only src/main may use src/pipeline.stet
-  only src/machine, src/report may use src/execution.stet
+  only src/machine, src/trial, src/report may use src/execution.stet
   only src/main may use src/report.stet
   // A swap that may lower the estimated total is only for fairness or for a sample.
   only src/fairness, src/sampling may use src/plan.Plan.swap_onto_reserved

@@ -1,6 +1,7 @@
 // Runs the scheduler and arbitrary pairing side by side, on two copies of one machine.
 import ./arbitrary { Arbitrary }
 import ./hardware { Rounds, Task, is_ready, threads_given }
+import ./pipeline { Pipeline }
 import ./scheduler { Scheduler, Settings }
 import ./trial { Round, Trial }
 
@@ -9,7 +10,7 @@ pub type Comparison {
   pub readonly learned: Trial,
   arbitrary: Arbitrary,
   pub readonly baseline: Trial,
-  pub readonly rounds: Size = 0,
+  pub readonly rounds: Size = 0,  // How many the learned side has played.
 }
   // Going by what the machine ran, no ready task has ever been left out for a whole promise.
   claim @learned.score.longest_wait < @scheduler.settings.promise
@@ -18,15 +19,32 @@ pub type Comparison {
   claim every task, scored in @learned.score.tasks {
     scored.waited == @scheduler.turns.waited[task]
   }
-  // Both sides have the same cores, and have played the rounds that the report divides by.
+  // Both sides have the same cores, and one has played fewer rounds only if it has finished.
   claim @arbitrary.cores == @scheduler.settings.cores
-  claim @learned.rounds_played() == @rounds and @baseline.rounds_played() == @rounds
+  claim @learned.rounds_played() == @rounds
+  claim @baseline.rounds_played() >= @rounds or @baseline.is_finished()
+  claim @baseline.rounds_played() <= @rounds or @learned.is_finished()
 
 pub fn Comparison.new(settings: Settings, phase_rounds: Rounds, seed: Int) -> Comparison {
   claim result.scheduler.settings == settings
   claim identical(result.learned, result.baseline) and result.learned.score.progress == 0
 
-  start = Trial(settings.tasks, phase_rounds, seed)
+  Comparison.starting_from(Trial(settings.tasks, phase_rounds, seed), settings, seed)
+}
+
+pub fn Comparison.for_pipeline(
+  settings: Settings,
+  pipeline: Frozen<Pipeline>,
+  seed: Int,
+) -> Comparison {
+  require settings.tasks == pipeline.jobs.size
+  claim result.scheduler.settings == settings
+  claim identical(result.learned, result.baseline) and result.learned.score.progress == 0
+
+  Comparison.starting_from(Trial.for_pipeline(pipeline, seed), settings, seed)
+}
+
+fn Comparison.starting_from(take start: Trial, settings: Settings, seed: Int) -> Comparison {
   Comparison {
     scheduler: Scheduler(settings),
     learned: start,
@@ -35,7 +53,7 @@ pub fn Comparison.new(settings: Settings, phase_rounds: Rounds, seed: Int) -> Co
   }
 }
 
-// Plays a round on each machine, and returns the scheduler's.
+// Plays and returns a round of the scheduler's. The baseline plays one too, unless it has finished.
 pub fn Comparison.play(edit self) -> Round {
   claim @scheduler.settings == old @scheduler.settings
   claim result.pairs.size == @scheduler.settings.cores
@@ -59,6 +77,16 @@ pub fn Comparison.play(edit self) -> Round {
     == old @learned.score.progress + result.readings.sum(reading => reading.progress)
 
   @rounds += 1
-  _ = @baseline.play(edit @arbitrary)
+  if not @baseline.is_finished() { _ = @baseline.play(edit @arbitrary) }
   @learned.play(edit @scheduler)
+}
+
+// Plays a pipeline until each side has finished, and passes on each of the scheduler's rounds.
+pub fn Comparison.play_to_end<E>(edit self, handle: fn(Int, Round) fails E) {
+  while not @learned.is_finished() {
+    round = @play()
+    handle(@rounds, round)
+  }
+
+  while not @baseline.is_finished() { _ = @baseline.play(edit @arbitrary) }
 }

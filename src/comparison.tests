@@ -27,3 +27,26 @@ test "arbitrary pairing makes the progress of the average pair" {
 
   expect (comparison.baseline.score.progress - expected).abs() < expected / 30
 }
+
+test "each side ends with its own last task, whichever ends first" {
+  file =
+    "task a run_network:9\ntask b find_seeds:9\ntask c run_network:9\ntask d count_kmers:4 at 3"
+  settings = Settings { tasks: 4, cores: 1, promise: 4 }
+  var leads = List<Int>()
+  for seed in 0..20 {
+    var comparison = Comparison.for_pipeline(settings, Frozen.of(pipeline.parse(file)), seed)
+    comparison.play_to_end((_, _) => {})
+    for side in [comparison.learned, comparison.baseline] {
+      execution = try side.execution()
+      expect List.filled_by(4, task => execution.last_round(u32(task))).max()
+        == side.rounds_played()
+
+      // A task's last round counts in full.
+      expect 31_000 < side.score.progress < 35_000
+    }
+
+    leads.push(comparison.baseline.rounds_played() - comparison.rounds)
+  }
+
+  expect leads.any(lead => lead > 0) and leads.any(lead => lead < 0)
+}

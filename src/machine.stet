@@ -1,8 +1,10 @@
 // The simulated cores. The tasks' phases and demands are private to this module.
 import random
+import ./execution { Execution }
 import ./hardware {
   Count, Pair, Percent, Progress, Reading, Rounds, Task, full_speed, threads_given, times_read,
 }
+import ./pipeline { Pipeline }
 import ./workload { Demand }
 
 const phases_per_batch = 4
@@ -10,7 +12,7 @@ const demand_spread = 8  // How far a demand may be from what's typical of its p
 const counter_noise = 3  // How far a counter may be from the demand, in points.
 const speed_noise = 40   // How far a shared round's progress may be from its mean, in thousandths.
 
-// A task works through batches of reads, and waits for input after each.
+// A task of the built-in mix works through batches of reads, and waits for input after each.
 type Worker {
   task: Task,
   // Only `enter_phase` draws from this, so a task has the same life however it's scheduled.
@@ -21,21 +23,38 @@ type Worker {
   ready_at: Int = 0,
 }
 
-pub type Machine {
-  workers: List<Worker>,
-  phase_rounds: Rounds,
-  noise: random.Rng,
-  pub readonly round: Int = 0,
-}
+type Mix { workers: List<Worker>, phase_rounds: Rounds }
+
+type Load = mix(Mix) | pipeline(Execution)
+
+pub type Machine { load: Load, noise: random.Rng, pub readonly round: Int = 0 }
 
 // A phase takes `phase_rounds` on average, for a task that runs alone.
 pub fn Machine.new(tasks: Count, phase_rounds: Rounds, seed: Int) -> Machine {
   workers = List.filled_by(tasks, task => Worker.new(u32(task), phase_rounds, seed))
-  Machine { workers, phase_rounds, noise: random.stream(seed, -1) }
+  Machine.with_load(:mix(Mix { workers, phase_rounds }), seed)
+}
+
+pub fn Machine.for_pipeline(take pipeline: Frozen<Pipeline>, seed: Int) -> Machine {
+  Machine.with_load(:pipeline(Execution(pipeline)), seed)
+}
+
+fn Machine.with_load(take load: Load, seed: Int) -> Machine {
+  Machine { load, noise: random.stream(seed, -1) }
+}
+
+// Returns none for the built-in mix.
+pub fn Machine.execution(self) -> read Execution? {
+  if @load is :pipeline(execution) { execution } else { none }
 }
 
 // Says, for each task, whether it can run in the coming round.
-pub fn Machine.ready(self) -> List<Bool> { @workers.map(worker => worker.ready_at <= @round) }
+pub fn Machine.ready(self) -> List<Bool> {
+  match @load {
+    :mix(mix) => mix.workers.map(worker => worker.ready_at <= @round)
+    :pipeline(execution) => execution.ready(@round + 1)
+  }
+}
 
 // Runs one round. It panics if a task isn't ready, or is on two threads.
 pub fn Machine.run(edit self, pairs: [Pair]) -> List<Reading> {
@@ -49,12 +68,9 @@ pub fn Machine.run(edit self, pairs: [Pair]) -> List<Reading> {
   }
 
   // Phases change only now, so that both threads of a core have met the same contention.
-  for reading in readings {
-    edit worker = @workers[reading.task]
-    if worker.ready_at > @round { panic("a task was run twice, or while it wasn't ready") }
-    worker.ready_at = @round + 1
-    worker.work_left -= reading.progress
-    while worker.work_left <= 0 { worker.enter_phase(@phase_rounds) }
+  match edit @load {
+    :mix(mix) => mix.advance(@round, readings)
+    :pipeline(execution) => execution.advance(@round + 1, readings)
   }
 
   @round += 1
@@ -70,13 +86,20 @@ pub fn Machine.true_progress(self, pair: Pair) -> Int {
   progress
 }
 
+fn Machine.demand(self, task: Task) -> Demand {
+  match @load {
+    :mix(mix) => mix.workers[task].demand
+    :pipeline(execution) => execution.demand(task)
+  }
+}
+
 fn Machine.mean_speed(self, task: Task, partner: Task?) -> Progress {
   other = partner else return full_speed
-  workload.speed_beside(@workers[task].demand, @workers[other].demand)
+  workload.speed_beside(@demand(task), @demand(other))
 }
 
 fn Machine.measure(edit self, task: Task, partner: Task?) -> Reading {
-  demand = @workers[task].demand
+  demand = @demand(task)
   luck = if partner is none { 0 } else { @noise.between(-speed_noise, speed_noise) }
   Reading {
     task,
@@ -84,6 +107,16 @@ fn Machine.measure(edit self, task: Task, partner: Task?) -> Reading {
     progress: @mean_speed(task, partner) * (1000 + luck) / 1000,
     memory: vary(edit @noise, demand.memory, counter_noise),
     vector: vary(edit @noise, demand.vector, counter_noise),
+  }
+}
+
+fn Mix.advance(edit self, round: Int, readings: [Reading]) {
+  for reading in readings {
+    edit worker = @workers[reading.task]
+    if worker.ready_at > round { panic("a task was run twice, or while it wasn't ready") }
+    worker.ready_at = round + 1
+    worker.work_left -= reading.progress
+    while worker.work_left <= 0 { worker.enter_phase(@phase_rounds) }
   }
 }
 

@@ -1,6 +1,8 @@
 // Runs a policy on a machine, and scores it by what really happened, and not by its estimates.
+import ./execution { Execution }
 import ./hardware { Choice, Count, Pair, Policy, Reading, Rounds, Task, threads_given, times_read }
 import ./machine { Machine }
+import ./pipeline { Pipeline }
 
 pub type Trial { machine: Machine, pub readonly score: Score }
 
@@ -8,7 +10,18 @@ pub fn Trial.new(tasks: Count, phase_rounds: Rounds, seed: Int) -> Trial {
   Trial { machine: Machine(tasks, phase_rounds, seed), score: Score(tasks) }
 }
 
-pub spec fn Trial.rounds_played(self) -> Int { @machine.round }
+pub fn Trial.for_pipeline(pipeline: Frozen<Pipeline>, seed: Int) -> Trial {
+  Trial { machine: Machine.for_pipeline(pipeline, seed), score: Score(pipeline.jobs.size) }
+}
+
+pub fn Trial.rounds_played(self) -> Int { @machine.round }
+
+pub fn Trial.execution(self) -> read Execution? { @machine.execution() }
+
+// The built-in mix never finishes.
+pub fn Trial.is_finished(self) -> Bool {
+  @execution() is some(execution) and execution.is_finished()
+}
 
 pub data Round { ready: List<Bool>, pairs: List<Pair>, readings: List<Reading> }
 
