@@ -3,6 +3,7 @@ stet 55 sha384:26ddffcae810c9e652173bd82c143449b901fbec22662ef3d37be99e9c436ea6b
 // All that this program may access. If its code needs more, stet check says what to add.
 limits src/main.stet
   may run nothing
+  may read $--pipeline
   // The scheduler can't read the seed from the command line, or anything else from outside.
   only src/main may use ports
   // The scheduler can't look at the hidden contention, or try pairs on a machine of its own.

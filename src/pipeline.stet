@@ -24,7 +24,16 @@ pub type Pipeline { pub readonly jobs: List<Job> }
 
 pub type Refusal = bad_line(Int, Problem) | no_tasks
 
-pub type Problem { pub message: LogLine }
+pub type Problem { message: LogLine }
+
+pub Refusal is Shown {
+  fn text(self) -> LogLine {
+    match self {
+      :bad_line(number, problem) => "line {number}: {problem.message}"
+      :no_tasks => "there are no tasks"
+    }
+  }
+}
 
 pub fn parse(file: [u8]) -> Pipeline {
   var names = Names { phases: workload.built_in_phases(), tasks: Map() }, jobs = List<Job>()

@@ -1,18 +1,30 @@
 // Words the results.
 import unicode
 import ./comparison { Comparison }
-import ./hardware { Pair, Task, full_speed }
+import ./execution { Execution }
+import ./hardware { Pair, Rounds, Task, full_speed }
+import ./partners { Partners }
+import ./pipeline { Pipeline }
 import ./rates { Kind, Rates }
 import ./scheduler { Scheduler }
-import ./trial { Round, Score }
+import ./trial { Round, Score, Trial }
 import ./workload
 
-pub fn trace_line(round: Int, pairs: [Pair]) -> Text {
-  "round {round}: {pairs.map(pair_text).join(" | ")}\n"
+const results_legend =
+  "(a task alone does 1 unit of work a round, and lag is work behind an equal share)\n"
+
+pub fn trace_line(round: Int, pairs: [Pair]) -> Text { round_text(round, pairs, workload.name_of) }
+
+pub fn pipeline_trace_line(pipeline: Pipeline, round: Int, pairs: [Pair]) -> Text {
+  round_text(round, pairs, task => pipeline.jobs[task].name)
 }
 
-fn pair_text(pair: Pair) -> Text {
-  names = "{thread_name(pair.first)} + {thread_name(pair.second)}"
+fn round_text(round: Int, pairs: [Pair], name_of: fn(Task) -> Text) -> Text {
+  "round {round}: {pairs.map(pair => pair_text(pair, name_of)).join(" | ")}\n"
+}
+
+fn pair_text(pair: Pair, name_of: fn(Task) -> Text) -> Text {
+  names = "{thread_name(pair.first, name_of)} + {thread_name(pair.second, name_of)}"
   if pair.purpose is :throughput { names } else { "{names} [{pair.purpose.name}]" }
 }
 
@@ -30,9 +42,49 @@ pub fn summary(comparison: Comparison, last: Round) -> Text {
       + "(m is waiting for memory and v is vector arithmetic, each from 0 to 3)\n"
       + rates_table(comparison.scheduler.rates),
     "Results over {comparison.rounds.with_noun("round", "rounds")}\n"
-      + "(a task alone does 1 unit of work a round, and lag is work behind an equal share)\n"
+      + results_legend
       + results(comparison),
   ].join("\n")
+}
+
+// Both sides have to have finished a pipeline. `partners` has counted the learned side's rounds.
+pub fn pipeline_summary(comparison: Comparison, partners: Partners) -> Text {
+  spec kept = comparison.scheduler.turns.promise
+  claim result.ends_with(
+    "Promise: every ready task runs within {kept.with_noun("round", "rounds")}\n"
+  )
+
+  learned = execution_of(comparison.learned)
+  path = learned.critical_path().map(task => learned.pipeline.jobs[task].name)
+  [
+    "When each task was ready and done, with its final lag and most frequent partner\n"
+      + tasks_table(comparison, partners),
+    "Critical path: {path.join(" > ")}\n",
+    "Results\n" + results_legend + pipeline_results(comparison, learned.pipeline),
+  ].join("\n")
+}
+
+fn execution_of(side: Trial) -> read Execution {
+  side.execution() else panic("only a pipeline's run has a pipeline's report")
+}
+
+fn tasks_table(comparison: Comparison, partners: Partners) -> Text {
+  learned = execution_of(comparison.learned)
+  jobs = learned.pipeline.jobs
+  var rows: List<List<Text>> = [["task", "ready", "done", "lag", "partner", "done if arbitrary"]]
+  for at, partner in partners.most_frequent(jobs.size) {
+    task = u32(at)
+    rows.push([
+      jobs[task].name,
+      "{learned.first_ready_round(task)}",
+      "{learned.last_round(task)}",
+      lag_text(comparison.learned.score.tasks[task].lag),
+      partner.map(other => jobs[other].name) else "(none)",
+      "{execution_of(comparison.baseline).last_round(task)}",
+    ])
+  }
+
+  unicode.format_table(rows, [:left, :right, :right, :right, :left, :right])
 }
 
 fn pairs_table(scheduler: Scheduler, round: Round) -> Text {
@@ -41,7 +93,7 @@ fn pairs_table(scheduler: Scheduler, round: Round) -> Text {
   for core, pair in round.pairs {
     var row: List<Text> = ["{core}"]
     for thread in [pair.first, pair.second] {
-      row.push(thread_name(thread))
+      row.push(thread_name(thread, workload.name_of))
       if thread is some(task) {
         row.append([rates.name_of(scheduler.kinds[task]), speed_text(speeds[task])])
       } else {
@@ -83,31 +135,64 @@ fn results(comparison: Comparison) -> Text {
   baseline = comparison.baseline.score
   rows: List<List<Text>> = [
     ["pairing", "throughput", "worst lag", "longest wait"],
-    score_row("learned", learned, comparison.rounds),
-    score_row("arbitrary", baseline, comparison.rounds),
+    ["learned"] + score_cells(comparison.learned, learned.progress),
+    ["arbitrary"] + score_cells(comparison.baseline, baseline.progress),
   ]
 
-  gain = learned.progress - baseline.progress
-  sign = if gain >= 0 { "+" } else { "" }
-  promise = comparison.scheduler.settings.promise
   unicode.format_table(rows, [:left, :right, :right, :right])
-    + "\nThroughput: {sign}{percent(gain, baseline.progress)} against arbitrary pairing\n"
-    + sampling_line(learned, comparison.rounds * comparison.scheduler.settings.cores)
-    + "Promise: every ready task runs within {promise.with_noun("round", "rounds")}\n"
+    + gain_line(learned.progress, baseline.progress)
+    + sampling_line(comparison, learned.progress)
+    + promise_line(comparison.scheduler.settings.promise)
 }
 
-fn sampling_line(score: Score, core_rounds: Int) -> Text {
+// Throughput counts the file's work, and not the spare progress of each task's last round.
+fn pipeline_results(comparison: Comparison, pipeline: Pipeline) -> Text {
+  work = full_speed * pipeline.jobs.sum(job => job.steps.sum(step => step.work))
+  learned = comparison.learned
+  baseline = comparison.baseline
+  rows: List<List<Text>> = [
+    ["pairing", "rounds", "throughput", "worst lag", "longest wait"],
+    ["learned", "{learned.rounds_played()}"] + score_cells(learned, work),
+    ["arbitrary", "{baseline.rounds_played()}"] + score_cells(baseline, work),
+  ]
+
+  // Both sides did the same work, so their throughputs are in the inverse ratio of their rounds.
+  unicode.format_table(rows, [:left, :right, :right, :right, :right])
+    + gain_line(baseline.rounds_played(), learned.rounds_played())
+    + sampling_line(comparison, work)
+    + promise_line(comparison.scheduler.settings.promise)
+}
+
+// The two numbers are in the ratio of the sides' throughputs.
+fn gain_line(learned: Int, baseline: Int) -> Text {
+  sign = if learned >= baseline { "+" } else { "" }
+  "\nThroughput: {sign}{percent(learned - baseline, baseline)} against arbitrary pairing\n"
+}
+
+fn sampling_line(comparison: Comparison, work: Int) -> Text {
+  score = comparison.learned.score
+  core_rounds = comparison.rounds * comparison.scheduler.settings.cores
   "Sampling: {score.sampling_core_rounds} of {core_rounds} core-rounds, "
-    + "at a cost of {percent(score.sampling_cost, score.progress, places: 2)} of the throughput\n"
+    + "at a cost of {percent(score.sampling_cost, work, places: 2)} of the throughput\n"
 }
 
-fn score_row(name: Str, score: Score, rounds: Size) -> List<Text> {
-  throughput = F64(score.progress) / F64(rounds * full_speed)
-  lag = score.worst_lag / F64(full_speed)
-  [name, throughput.to_fixed(2), lag.to_fixed(1), "{score.longest_wait}"]
+fn promise_line(promise: Rounds) -> Text {
+  "Promise: every ready task runs within {promise.with_noun("round", "rounds")}\n"
 }
 
-fn thread_name(thread: Task?) -> Text { thread.map(workload.name_of) else "(idle)" }
+fn score_cells(side: Trial, work: Int) -> List<Text> {
+  throughput = F64(work) / F64(side.rounds_played() * full_speed)
+  [throughput.to_fixed(2), lag_text(side.score.worst_lag), "{side.score.longest_wait}"]
+}
+
+fn lag_text(lag: F64) -> Text {
+  text = (lag / F64(full_speed)).to_fixed(1)
+  if text == "-0.0" { "0.0" } else { text }
+}
+
+fn thread_name(thread: Task?, name_of: fn(Task) -> Text) -> Text {
+  thread.map(name_of) else "(idle)"
+}
 
 fn speed_text(progress: Int) -> Text { percent(progress, full_speed, places: 0) }
 

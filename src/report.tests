@@ -15,3 +15,9 @@ test percent {
   -3, 2000, 2 => "-0.15%"
   3, 2, 0     => "150%"
 }
+
+test lag_text {
+  -49.0  => "0.0"
+  -51.0  => "-0.1"
+  1260.0 => "1.3"
+}

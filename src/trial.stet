@@ -46,7 +46,8 @@ pub fn Trial.play<P: Policy>(edit self, edit policy: P) -> Round uses nothing {
 
 pub type TaskScore {
   pub readonly waited: Int = 0,
-  lag: F64 = 0.0,  // How far it's behind an equal share of the rounds in which it was ready.
+  // How far it's behind an equal share of the rounds in which it was ready.
+  pub readonly lag: F64 = 0.0,
 }
 
 pub type Score {
