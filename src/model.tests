@@ -15,16 +15,18 @@ pub fn play<P: Policy>(
   rounds: Size,
 ) -> List<Played> {
   var machine = Machine(tasks, phase, seed)
-  List.filled_by(rounds, _ => {
-    ready = machine.ready()
-    choice = policy.choose(ready)
-    unsampled = choice.pairs.filter(pair => pair.purpose is not :sampling) + choice.given_up
-    sampling_cost = unsampled.sum(pair => machine.true_progress(pair))
-      - choice.pairs.sum(pair => machine.true_progress(pair))
-    readings = machine.run(choice.pairs)
-    policy.observe(ready, readings)
-    Played { ready, choice, readings, sampling_cost }
-  })
+  List.filled_by(rounds, _ => play_round(edit policy, edit machine))
+}
+
+pub fn play_round<P: Policy>(edit policy: P, edit machine: Machine) -> Played {
+  ready = machine.ready()
+  choice = policy.choose(ready)
+  unsampled = choice.pairs.filter(pair => pair.purpose is not :sampling) + choice.given_up
+  sampling_cost = unsampled.sum(pair => machine.true_progress(pair))
+    - choice.pairs.sum(pair => machine.true_progress(pair))
+  readings = machine.run(choice.pairs)
+  policy.observe(ready, readings)
+  Played { ready, choice, readings, sampling_cost }
 }
 
 pub fn progress(run: [Played]) -> Int {
@@ -32,7 +34,7 @@ pub fn progress(run: [Played]) -> Int {
 }
 
 // The throughput, the worst lag and the longest wait.
-pub fn score_row(run: [Played]) -> Text {
+pub fn score_row(run: [Played], work: Int) -> Text {
   var worst_lag = 0.0, longest_wait = 0
   for task in 0..run[0].ready.size {
     var lag = 0.0, wait = 0
@@ -49,12 +51,12 @@ pub fn score_row(run: [Played]) -> Text {
     }
   }
 
-  throughput = F64(progress(run)) / F64(1000 * run.size)
+  throughput = F64(work) / F64(1000 * run.size)
   "{throughput.to_fixed(2)} {(worst_lag / 1000.0).to_fixed(1)} {longest_wait}"
 }
 
-pub fn trace_text(pair: Pair) -> Text {
-  names = [pair.first, pair.second].map(thread => thread.map(workload.name_of) else "(idle)")
+pub fn trace_text(pair: Pair, name_of: fn(Task) -> Text) -> Text {
+  names = [pair.first, pair.second].map(thread => thread.map(name_of) else "(idle)")
   names.join(" + ") + match pair.purpose {
     :throughput => ""
     :sampling => " [sampling]"
