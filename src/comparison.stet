@@ -45,6 +45,10 @@ pub fn Comparison.for_pipeline(
 }
 
 fn Comparison.starting_from(take start: Trial, settings: Settings, seed: Int) -> Comparison {
+  proved require start.rounds_played() == 0 and start.score.longest_wait == 0
+  proved require start.score.tasks.size == settings.tasks
+  proved require every scored in start.score.tasks { scored.waited == 0 }
+
   Comparison {
     scheduler: Scheduler(settings),
     learned: start,
@@ -83,6 +87,9 @@ pub fn Comparison.play(edit self) -> Round {
 
 // Plays a pipeline until each side has finished, and passes on each of the scheduler's rounds.
 pub fn Comparison.play_to_end<E>(edit self, handle: fn(Int, Round) fails E) {
+  claim @scheduler.settings == old @scheduler.settings
+  claim if succeeds { @learned.is_finished() and @baseline.is_finished() }
+
   while not @learned.is_finished() {
     round = @play()
     handle(@rounds, round)

@@ -57,6 +57,6 @@ spec fn equal_share(carried: Int, ready: [Bool], readings: [Reading]) -> Int {
   (carried + readings.sum(reading => reading.progress)) / max(ready.count(is_ready => is_ready), 1)
 }
 
-spec fn made_by(task: Int, readings: [Reading]) -> Int {
+pub spec fn made_by(task: Int, readings: [Reading]) -> Int {
   readings.sum(reading => if reading.task == task { reading.progress } else { 0 })
 }

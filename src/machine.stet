@@ -4,6 +4,7 @@ import ./execution { Execution }
 import ./hardware {
   Count, Pair, Percent, Progress, Reading, Rounds, Task, full_speed, threads_given, times_read,
 }
+import ./ledger
 import ./pipeline { Pipeline }
 import ./workload { Demand }
 
@@ -50,6 +51,11 @@ pub fn Machine.execution(self) -> read Execution? {
 
 // Says, for each task, whether it can run in the coming round.
 pub fn Machine.ready(self) -> List<Bool> {
+  claim if @load is :pipeline(execution) {
+    result.size == execution.pipeline.jobs.size
+      and every task, is_ready in result { is_ready == execution.may_run(task, @round + 1) }
+  }
+
   match @load {
     :mix(mix) => mix.workers.map(worker => worker.ready_at <= @round)
     :pipeline(execution) => execution.ready(@round + 1)
@@ -59,6 +65,16 @@ pub fn Machine.ready(self) -> List<Bool> {
 // Runs one round. It panics if a task isn't ready, or is on two threads.
 pub fn Machine.run(edit self, pairs: [Pair]) -> List<Reading> {
   claim every task: Task { times_read(result, task) == threads_given(pairs, task) }
+  claim every reading in result { reading.progress > 0 }  // No partner can stop a task.
+
+  // A pipeline's work is done by just the progress that the counters show.
+  claim if old @load is :pipeline(before) {
+    @load is :pipeline(now)
+      and now.pipeline == before.pipeline
+      and every task in 0..now.pipeline.jobs.size {
+        now.work_left(task) == before.work_left(task) - ledger.made_by(task, result)
+      }
+  }
 
   var readings = List<Reading>()
   readings.reserve(2 * pairs.size)

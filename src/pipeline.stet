@@ -15,12 +15,14 @@ pub data Job { name: Text, steps: List<Step>, at: Amount, after: List<Task> }
 
 // A task's number is the position of its job.
 pub type Pipeline { pub readonly jobs: List<Job> }
-  claim 1 <= @jobs.size <= max_count
-  claim every job in @jobs { job.steps.size > 0 }
-  // No task can wait for itself, even through others.
-  claim every task, job in @jobs {
-    every earlier in job.after { earlier < task }
+  claim @jobs.size > 0 and are_valid(@jobs)
+
+// A task waits only for earlier ones, so never for itself, even through others.
+pub spec fn are_valid(jobs: [Job]) -> Bool {
+  jobs.size <= max_count and every task, job in jobs {
+    job.steps.size > 0 and every earlier in job.after { earlier < task }
   }
+}
 
 pub type Refusal = bad_line(Int, Problem) | no_tasks
 
@@ -39,6 +41,8 @@ pub fn parse(file: [u8]) -> Pipeline {
   var names = Names { phases: workload.built_in_phases(), tasks: Map() }, jobs = List<Job>()
   var number = 0
   for line in (file.strip_prefix("\u{feff}") else file).split('\n') {
+    invariant are_valid(jobs) and names.are_below(jobs.size)
+
     number += 1
     words = line.cut('#').0.words().list()
     read_line(edit names, edit jobs, words) catch problem { fail Refusal.bad_line(number, problem) }
@@ -51,7 +55,14 @@ pub fn parse(file: [u8]) -> Pipeline {
 // What the lines so far have defined.
 type Names { phases: Map<Text, Demand>, tasks: Map<Text, Task> }
 
+spec fn Names.are_below(self, count: Int) -> Bool {
+  every _, task in @tasks { task < count }
+}
+
 fn read_line(edit names: Names, edit jobs: List<Job>, words: [[u8]]) {
+  proved require are_valid(jobs) and names.are_below(jobs.size)
+  claim are_valid(jobs) and names.are_below(jobs.size)
+
   keyword = words.first() else return
   if keyword == "phase" {
     (name, demand) = parse_phase(words[1..], names)
@@ -120,6 +131,12 @@ fn parse_step(word: [u8], names: Names) -> Step {
 }
 
 fn parse_after(words: [[u8]], names: Names) -> List<Task> {
+  claim if succeeds {
+    every earlier in result {
+      any _, task in names.tasks { task == earlier }
+    }
+  }
+
   keyword = words.first() else return []
   if keyword != "after" { fail expected("`after` or the end of the line", keyword) }
   if words.size == 1 { fail Problem { message: "`after` needs at least one task" } }
