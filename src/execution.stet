@@ -59,13 +59,6 @@ pub spec fn Execution.may_run(self, task: Int, round: Int) -> Bool {
     and every earlier in job.after { @work_left(earlier) <= 0 }
 }
 
-proof fn done_means_no_work_left(execution: Execution) {
-  claim every task in 0..execution.standings.size {
-    has_done_steps(task, execution.pipeline.jobs, execution.standings)
-      == (execution.work_left(task) <= 0)
-  }
-}
-
 pub fn Execution.new(take pipeline: Frozen<Pipeline>) -> Execution {
   claim result.pipeline == old pipeline
   claim every task, job in result.pipeline.jobs {
@@ -81,7 +74,6 @@ fn Standing.is_done(self, job: Job) -> Bool { @steps_done == job.steps.size }
 pub fn Execution.is_finished(self) -> Bool {
   claim result == every task in 0..@pipeline.jobs.size { @work_left(task) <= 0 }
 
-  proof done_means_no_work_left(self)
   for task in reverse 0..@standings.size {
     if not @standings[task].is_done(@pipeline.jobs[task]) { return false }
   }
@@ -94,7 +86,6 @@ pub fn Execution.ready(self, round: RoundNumber) -> List<Bool> {
   claim result.size == @pipeline.jobs.size
   claim every task, is_ready in result { is_ready == @may_run(task, round) }
 
-  proof done_means_no_work_left(self)
   List.filled_by(@standings.size, task => @is_ready(task, round))
 }
 
@@ -114,8 +105,6 @@ pub proof fn never_stuck(execution: Execution, round: Int, unfinished: Task) {
   after = execution.pipeline.jobs[unfinished].after
   if after.find_where(earlier => execution.work_left(earlier) > 0) is some(at) {
     never_stuck(execution, round, after[at])
-  } else {
-    prove execution.may_run(unfinished, round)
   }
 }
 

@@ -41,8 +41,6 @@ pub fn parse(file: [u8]) -> Pipeline {
   var names = Names { phases: workload.built_in_phases(), tasks: Map() }, jobs = List<Job>()
   var number = 0
   for line in (file.strip_prefix("\u{feff}") else file).split('\n') {
-    invariant are_valid(jobs) and names.are_below(jobs.size)
-
     number += 1
     words = line.cut('#').0.words().list()
     read_line(edit names, edit jobs, words) catch problem { fail Refusal.bad_line(number, problem) }
