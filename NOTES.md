@@ -1,7 +1,11 @@
 # Notes
 
 ## Open questions about the spec
-None. The owner has accepted the answers under "Settled by the owner".
+- **How soon does a very large pipeline have to finish?** The ticket gives no time. Each round visits
+  every task and core, as in the built-in mix, so a chain of a million tasks is accepted and would take
+  about a day. Visiting only the ready tasks would mean reworking both ways of pairing.
+
+The owner has accepted the answers to all earlier questions. They're under "Settled by the owner".
 
 ## Rules that must always hold
 1. Pairing decisions use only how many tasks there are, which are ready, and the counters observed so
@@ -45,7 +49,7 @@ None. The owner has accepted the answers under "Settled by the owner".
   other bad option.
 - The options' upper limits are there to keep a run's totals within 64 bits.
 - A shared core's progress varies by up to 4% in each round, and the two sides don't get the same
-  luck. So even the same pairs can show a small gain or loss.
+  luck. So even the same pairs can show a small gain or loss. A tiny loss is shown as -0.0%.
 - Arbitrary pairing gives ready tasks equal turns, spreads them over the cores and pairs them at random.
   It keeps the same promise. If that has no slack, the order of its turns is drawn only once, so on
   few cores the gain depends more on the seed.

@@ -138,6 +138,25 @@ test "the default run prints what the README shows" with scenarios {
   })
 }
 
+test "the README's pipeline prints what it shows" with scenarios {
+  file = (try readme.cut_text("With this file:").1).cut_text("`--cores 2` prints:").0
+  with_tool(() => {
+    write_file("p.txt", file)
+    output = run_command("--pipeline p.txt --cores 2").stdout
+    lines = output.lines().map(line => "    {line}".trim_end() + "\n")
+    expect readme.contains("`--cores 2` prints:\n\n{lines.join("")}\n###")
+  })
+}
+
+test "the README lists the twelve phases" {
+  expect workload.built_in_phases().size == 12
+  for name, demand in workload.built_in_phases() {
+    expect readme.contains(
+      "| {name} | {demand.scalar} | {demand.vector} | {demand.memory} | {demand.cache} |\n"
+    )
+  }
+}
+
 fn expect_report(options: Str, file: Str, report: Str) {
   with_tool(() => {
     write_file("p.txt", file)
