@@ -20,6 +20,11 @@ pub fn Trial.execution(self) -> read Execution? { @machine.execution() }
 
 // The built-in mix never finishes.
 pub fn Trial.is_finished(self) -> Bool {
+  claim if result {
+    @execution() is some(execution)
+      and every task in 0..execution.pipeline.jobs.size { execution.work_left(task) <= 0 }
+  }
+
   @execution() is some(execution) and execution.is_finished()
 }
 
