@@ -378,6 +378,7 @@ fn expected_pipeline_lines(
 
 test "a pipeline keeps the rules on both sides, and prints what a recount gives" (seed: u32)
     with scenarios {
+  set_time_limit(120s)
   var rng = random.new(seed)
   sample = pipeline_model.draw(edit rng)
   (tasks, cores) = (sample.tasks.size, rng.between(1, 3))
