@@ -1,9 +1,12 @@
 # Notes
 
 ## Open questions about the spec
-- **How soon does a very large pipeline have to finish?** The ticket gives no time. Each round visits
-  every task and core, as in the built-in mix, so a chain of a million tasks is accepted and would take
-  about a day. Visiting only the ready tasks would mean reworking both ways of pairing.
+- **What should `--take-turns` do when a split would break the promise?** The ticket's three conditions
+  don't mention the promise, and two tasks on one core with `--promise 1` can't take turns at all.
+  Rule 2 wins, and that core stays shared for the round. The task that's owed less could sometimes run
+  alone in its place, which would do more work, but would put the other further behind.
+- **Should the cost of sampling count a split that a sample prevented?** It doesn't. The pairs that a
+  sample replaced are priced as sharing their cores, so with `--take-turns` the cost can read low.
 
 The owner has accepted the answers to all earlier questions. They're under "Settled by the owner".
 
@@ -20,6 +23,9 @@ The owner has accepted the answers to all earlier questions. They're under "Sett
    learned throughput includes what sampling and fairness cost.
 7. Every accepted pipeline finishes, with all its work done and the promise kept.
 8. No core is shared, even for a sample, in a round with a core for every ready task.
+9. A core is split only where the learned table says that one task alone does more than the two
+   together.
+10. Without `--take-turns`, no core is split, and a run prints what it did before there was that option.
 
 ## Other rules
 ### Settled by the owner
@@ -41,6 +47,7 @@ The owner has accepted the answers to all earlier questions. They're under "Sett
   from the half of the running tasks that's owed less. On one core that leaves no choice, so two
   kmers can be paired "for fairness".
 - Progress is counted in thousandths of what the task would do in a round with a core to itself.
+- A very large pipeline has no time to meet. What README.md says of its speed is enough.
 
 ### In every run
 - "Within N rounds" counts the round in which the task runs, so the longest wait is N - 1.
@@ -69,3 +76,11 @@ The owner has accepted the answers to all earlier questions. They're under "Sett
   word, and can hold any bytes. A byte-order mark at the start of the file is skipped.
 - There's no limit on a line's length, on a task's phases or on a run's rounds.
 - Rounds with nothing ready count toward `--resample`.
+
+### With `--take-turns`
+- A split is held back for the promise only if the tasks that would then be waiting couldn't all run in
+  time, on every thread of the rounds to come. Since no task is known to be about to finish, none is
+  counted on to.
+- If the promise has room for only some of a round's splits, the tasks that have waited longest are
+  the ones that keep their threads.
+- Debts are compared within a core. So a task can wait while one that's owed less runs alone on another.
