@@ -77,21 +77,62 @@ pub fn Turns.due_count(self, line: [Task]) -> Size {
 // How many tasks can run after this round, and before this task's time is up.
 fn Turns.later_turns(self, task: Task) -> Int { (@promise - @waited[task] - 1) * 2 * @cores }
 
+// Says whether the rounds after this one could serve the marked tasks in order, and each in time.
+pub spec fn Turns.can_wait(self, line: [Task], is_waiting: [Bool]) -> Bool {
+  every at, task in line {
+    task < @waited.size
+      and (not is_marked(is_waiting, task)
+        or marked_count(is_waiting, line[..at]) < @later_turns(task))
+  }
+}
+
+pub spec fn is_marked(marks: [Bool], task: Task) -> Bool { task < marks.size and marks[task] }
+
+spec fn marked_count(marks: [Bool], tasks: [Task]) -> Int {
+  tasks.count(task => is_marked(marks, task))
+}
+
+// Marks the tasks that are waiting, and as many of those that are asked to as the promise allows.
+// Even a task that's due can wait, if one that's further back is running in its place.
+pub fn Turns.with_more_waiting(
+  self,
+  line: [Task],
+  is_waiting: [Bool],
+  is_asked: [Bool],
+) -> List<Bool> {
+  var will_wait = List.filled(@waited.size, false)
+  var waiting_ahead = line.count(task => is_waiting[task])
+
+  // How many more can wait, without making one that's behind them late.
+  var room = line.size
+
+  // Starting from the back leaves the threads to the tasks that have waited longest.
+  for task in reverse line {
+    if is_waiting[task] { waiting_ahead -= 1 }
+    places = min(room, @later_turns(task))
+    if is_waiting[task] or (is_asked[task] and waiting_ahead < places) {
+      will_wait[task] = true
+      room = places - 1
+    }
+  }
+
+  will_wait
+}
+
 // Ends a round, in which `is_waiting` marks the tasks of the line that didn't run.
 pub fn Turns.advance(edit self, line: [Task], is_waiting: [Bool]) {
   proved require is_waiting.size == @waited.size and @can_serve(line)
   proved require every task in @queue { not is_waiting[task] or line.count_of(task) == 1 }
-  proved require every task in line[..@due_count(line)] { not is_waiting[task] }
+  proved require @can_wait(line, is_waiting)
   claim @cores == old @cores and @promise == old @promise and @waited.size == old @waited.size
   claim every task, rounds in @waited {
     rounds == if is_waiting[task] { (old @waited)[task] + 1 } else { 0 }
   }
 
-  spec due = @due_count(line)
   var queue = List<Task>()
   queue.reserve(@queue.size)
   for at, task in line {
-    invariant queue.size <= max(at - due, 0)
+    invariant queue.size == marked_count(is_waiting, line[..at])
     invariant every each: Task {
       queue.count_of(each)
         == if is_waiting.get(each) == true { line[..at].count_of(each) } else { 0 }

@@ -47,3 +47,40 @@ test "the fewest due tasks keep the promise, however readiness and free threads 
     turns.advance(line, last_served.map(served => served != round))
   }
 }
+
+test "a task that's due can wait if another runs in its place, but not both" {
+  turns = Turns(3, 1, 2)
+  line = turns.line([true; 3])
+  expect line[..turns.due_count(line)] == [0]
+  expect turns.with_more_waiting(line, [false, false, true], [true, false, false])
+    == [true, false, true]
+  expect turns.with_more_waiting(line, [false, false, true], [true, true, false])
+    == [false, true, true]
+}
+
+test "a task that's asked to wait is refused only if some task would then be late" (seed: Int) {
+  var rng = random.new(seed)
+  (tasks, cores) = (rng.between(1, 20), rng.between(1, 3))
+  promise = shortest_promise(tasks, cores) + rng.below(3)
+  var turns = Turns(tasks, cores, promise)
+  for _ in 0..40 {
+    line = turns.line(List.filled_by(tasks, _ => not rng.chance(0.1)))
+    not_due = line[turns.due_count(line)..]
+    is_waiting = List.filled_by(tasks, task => not_due.has(u32(task)) and rng.chance(0.7))
+    is_asked = List.filled_by(tasks, _ => rng.chance(0.6))
+    will_wait = turns.with_more_waiting(line, is_waiting, is_asked)
+
+    rounds_left = line.filter(task => will_wait[task]).map(task => promise - 1 - turns.waited[task])
+    expect fewest_to_run(rounds_left, cores) == 0
+    for task in line {
+      if is_asked[task] and not will_wait[task] {
+        expect not is_waiting[task]
+        expect fewest_to_run(rounds_left + [promise - 1 - turns.waited[task]], cores) > 0
+      } else {
+        expect will_wait[task] == (is_waiting[task] or is_asked[task])
+      }
+    }
+
+    turns.advance(line, will_wait)
+  }
+}
