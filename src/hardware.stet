@@ -35,7 +35,7 @@ pub spec fn threads_given(pairs: [Pair], task: Task) -> Int {
 
 pub data Choice {
   pairs: List<Pair>,          // There's one for each core.
-  given_up: List<Pair> = [],  // What the cores that are sampling would have run otherwise.
+  given_up: List<Pair> = [],  // What the cores that are sampling had before the sample's swap.
 }
 
 // One thread's counters, after a round.

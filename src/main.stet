@@ -19,6 +19,7 @@ data Options {
   // sample a pairing that has been unseen for N rounds
   resample: Rounds = scheduler.default_resample,
   tolerance: Rounds = scheduler.default_tolerance,  // favor a task that is N rounds of work behind
+  take_turns: Bool,  // run one of a core's two tasks alone if the two together have done less
   phase: Rounds?,  // the mean rounds of work in a phase of the built-in mix, 40 by default
   seed: Int = 1,  // the same seed gives the same run
   trace: Bool,  // print the pairs of every round
@@ -35,6 +36,7 @@ fn settings_for(options: Options, tasks: Count) -> Settings {
   claim if succeeds {
     result.tasks == tasks
       and result.cores == options.cores
+      and result.take_turns == options.take_turns
       and result.promise == (options.promise else (2 * tasks.ceil_div(2 * options.cores)))
   }
 
@@ -53,6 +55,7 @@ fn settings_for(options: Options, tasks: Count) -> Settings {
     promise,
     resample: options.resample,
     tolerance: options.tolerance,
+    take_turns: options.take_turns,
   }
 }
 

@@ -1,7 +1,11 @@
 // The learning scheduler. All that it knows of the tasks comes from the readings that it's given.
+part splitting
+
 import ./bench
 import ./fairness
-import ./hardware { Choice, Count, Pair, Policy, Reading, Rounds, Task, is_ready, threads_given }
+import ./hardware {
+  Choice, Count, Pair, Policy, Reading, Rounds, Task, full_speed, is_ready, threads_given,
+}
 import ./ledger { Ledger }
 import ./matching
 import ./plan { Plan, Seat, estimate, have_kinds, seats_held, total_is_estimate }
@@ -19,6 +23,7 @@ pub data Settings {
   resample: Rounds = default_resample,  // A reading is stale after this many rounds.
   // How far behind a task may fall, in rounds at full speed.
   tolerance: Rounds = default_tolerance,
+  take_turns: Bool = false,  // Split a core whose two tasks do less together than one does alone.
 } where promise >= turns.shortest_promise(tasks, cores)
 
 pub type Scheduler {
@@ -84,13 +89,15 @@ pub Scheduler is Policy {
     given_up = @sample(edit plan, line.size)
     proof reseating_keeps_everyone(fair, plan, line, due_count)
     proof bench_has_the_rest(plan, line, due_count)
-    @turns.advance(line, plan.on_bench(ready.size))
-
-    pairs = plan.pairs()
+    var pairs = plan.pairs(), is_waiting = plan.on_bench(ready.size)
 
     // The swaps compare plans' totals, and the claim compares the estimates of their pairs.
     proof total_is_estimate(fair, fair.pairs(), @kinds, @rates)
     proof total_is_estimate(plan, pairs, @kinds, @rates)
+
+    if @settings.take_turns { @split_cores(line, edit pairs, edit is_waiting) }
+
+    @turns.advance(line, is_waiting)
     Choice { pairs, given_up }
   }
 
