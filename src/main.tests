@@ -113,16 +113,18 @@ fn expected_lines(settings: Settings, phase: Rounds, seed: Int, rounds: Size) ->
 }
 
 test "every printed figure agrees with a plain recount of the run" (seed: u32) with scenarios {
+  set_time_limit(120s)
   var rng = random.new(seed)
   (tasks, cores) = (rng.between(1, 30), rng.between(1, 8))
   (phase, rounds) = (rng.between(1, 8), rng.between(2, 40))
   (resample, tolerance) = (rng.between(1, 20), rng.between(1, 3))
   promise = turns.shortest_promise(tasks, cores) + rng.below(3)
-  settings = Settings { tasks, cores, promise, resample, tolerance }
+  (take_turns, flag) = each((false, ""), (true, "--take-turns"))
+  settings = Settings { tasks, cores, promise, resample, tolerance, take_turns }
   with_tool(() => {
     output = run_command(
       "--tasks {tasks} --cores {cores} --promise {promise} --resample {resample} "
-        + "--tolerance {tolerance} --phase {phase} --seed {seed} --rounds {rounds} --trace"
+        + "--tolerance {tolerance} --phase {phase} --seed {seed} --rounds {rounds} --trace {flag}"
     ).stdout
     expect output.lines().map(line => line.words().list().join(" "))
       == expected_lines(settings, phase, seed, rounds)
@@ -384,12 +386,13 @@ test "a pipeline keeps the rules on both sides, and prints what a recount gives"
   (tasks, cores) = (sample.tasks.size, rng.between(1, 3))
   (resample, tolerance) = (rng.between(1, 10), rng.between(1, 2))
   promise = turns.shortest_promise(tasks, cores) + [0, 1, 1000][rng.below(3)]
-  settings = Settings { tasks, cores, promise, resample, tolerance }
+  (take_turns, flag) = each((false, ""), (true, "--take-turns"))
+  settings = Settings { tasks, cores, promise, resample, tolerance, take_turns }
   with_tool(() => {
     write_file("p.txt", sample.file)
     output = run_command(
       "--pipeline p.txt --cores {cores} --promise {promise} --resample {resample} "
-        + "--tolerance {tolerance} --seed {seed} --trace"
+        + "--tolerance {tolerance} --seed {seed} --trace {flag}"
     ).stdout
     expect output.lines().map(line => line.words().list().join(" "))
       == expected_pipeline_lines(settings, sample, seed)

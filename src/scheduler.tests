@@ -55,7 +55,7 @@ fn expect_turns_kept(edit rng: random.Rng, settings: Settings) {
 
 test "whatever the counters say, ready tasks run in time, and each on one thread" (seed: Int) {
   var rng = random.new(seed)
-  settings = random_settings(edit rng)
+  settings = Settings { ..random_settings(edit rng), take_turns: each(false, true) }
   expect_turns_kept(edit rng, settings)
 }
 
@@ -63,7 +63,7 @@ test "ready tasks run in time on many cores too" {
   cores = each(7, 16, 31, 32, 33, 64)
   var rng = random.new(cores)
   settings = settings_of_size(edit rng, each(2, 5) * cores, cores)
-  expect_turns_kept(edit rng, settings)
+  expect_turns_kept(edit rng, Settings { ..settings, take_turns: each(false, true) })
 }
 
 test "whatever the promise, the threads that it leaves free are used to repay debts" (seed: Int) {
@@ -214,7 +214,7 @@ test "a pairing that the matching avoids is sampled as soon as its reading is st
 
 test "the counters so far, with no machine behind them, give the same decisions" (seed: Int) {
   var rng = random.new(seed)
-  settings = random_settings(edit rng)
+  settings = Settings { ..random_settings(edit rng), take_turns: each(false, true) }
   var real = machine.Machine(settings.tasks, 4, seed), scheduler = Scheduler(settings)
   recording = List.filled_by(30, _ => {
     ready = real.ready()
@@ -276,8 +276,8 @@ test "learned pairing beats arbitrary pairing" {
 test "unfair slowdown is made up, even when there are threads for all" {
   (tasks, cores) = each((7, 1), (7, 4), (8, 4), (14, 4))
   promise = 2 * turns.shortest_promise(tasks, cores)
-  expect score_of(Scheduler(Settings { tasks, cores, promise, tolerance: 3 }), tasks, 1).worst_lag
-    < 7000.0
+  settings = Settings { tasks, cores, promise, tolerance: 3, take_turns: each(false, true) }
+  expect score_of(Scheduler(settings), tasks, 1).worst_lag < 7000.0
   expect score_of(Arbitrary(tasks, cores, promise, 1), tasks, 1).worst_lag > 20_000.0
 }
 
@@ -292,6 +292,6 @@ test "a promise with no slack still gives a blocked task's turns to those that a
 
 test "one or two spare turns in a promise are enough to make up a slowdown" {
   (tasks, cores, promise) = each((13, 1, 7), (14, 1, 8), (7, 2, 2), (14, 4, 2))
-  scheduler = Scheduler(Settings { tasks, cores, promise })
+  scheduler = Scheduler(Settings { tasks, cores, promise, take_turns: each(false, true) })
   expect score_of(scheduler, tasks, each(1..=2), rounds: 2000).worst_lag < 11_000.0
 }

@@ -25,6 +25,12 @@ awk 'BEGIN {
 grep -Eq '^learned +2 +500000\.00 +0\.0 +0$' out
 grep -qx 'Critical path: 1 > merge' out
 
+# The most tasks again, all bad neighbors. They meet in round 1, and then each has one turn alone.
+awk 'BEGIN { for (n = 1; n <= 1000000; n++) print "task", n, "count_kmers:1" }' > kmers
+"$PROGRAM" --pipeline kmers --cores 500000 --take-turns > out
+grep -Eq '^learned +3 +333333\.33 +0\.5 +1$' out
+grep -Eq '^arbitrary +4 ' out
+
 # One task too many.
 echo 'task extra find_seeds:1' >> wide
 status=0
