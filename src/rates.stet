@@ -35,6 +35,11 @@ pub type Rates {
   progress: [[u16; kind_count]; kind_count],
   last_round: [[Int; kind_count]; kind_count],  // Rounds count from 1, and 0 means never.
 }
+  // A task that's alone runs at full speed, and an idle thread does nothing and meets nobody.
+  claim every kind in 0..idle { @progress[kind][idle] == full_speed }
+  claim every kind in 0..kind_count {
+    @progress[idle][kind] == 0 and @last_round[idle][kind] == 0 and @last_round[kind][idle] == 0
+  }
 
 pub fn Rates.new() -> Rates {
   var progress = [[u16(first_guess); kind_count]; kind_count]
@@ -58,6 +63,7 @@ pub fn Rates.last_seen(self, own: Kind, partner: Kind) -> RoundNumber? {
 
 // Adds a reading to a moving average.
 pub fn Rates.record(edit self, own: Kind, partner: Kind, progress: Progress, round: RoundNumber) {
+  require own != idle and partner != idle
   claim min(progress, old @beside(own, partner)) <= @beside(own, partner)
   claim @beside(own, partner) <= max(progress, old @beside(own, partner))
 

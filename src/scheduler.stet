@@ -80,6 +80,15 @@ pub Scheduler is Policy {
         or estimate(result.pairs, @kinds, @rates) > estimate(fair.pairs(), @kinds, @rates)
     }
 
+    // The pairs that go out are the planned ones, apart from splits that --take-turns calls for.
+    claim any Plan.pairs returned planned {
+      if @settings.take_turns {
+        @are_kept_or_split(result.pairs, planned)
+      } else {
+        result.pairs == planned
+      }
+    }
+
     line = @turns.line(ready)
     due_count = @turns.due_count(line)
     var plan = @fair_plan(line, due_count)
@@ -90,6 +99,7 @@ pub Scheduler is Policy {
     proof reseating_keeps_everyone(fair, plan, line, due_count)
     proof bench_has_the_rest(plan, line, due_count)
     var pairs = plan.pairs(), is_waiting = plan.on_bench(ready.size)
+    proof turns.all_but_the_due_can_wait(@turns, line, is_waiting)
 
     // The swaps compare plans' totals, and the claim compares the estimates of their pairs.
     proof total_is_estimate(fair, fair.pairs(), @kinds, @rates)
@@ -97,6 +107,7 @@ pub Scheduler is Policy {
 
     if @settings.take_turns { @split_cores(line, edit pairs, edit is_waiting) }
 
+    prove accounts_for(line, pairs, is_waiting)
     @turns.advance(line, is_waiting)
     Choice { pairs, given_up }
   }

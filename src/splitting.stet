@@ -4,18 +4,32 @@ part of scheduler
 // Splits each core whose tasks are better apart, unless that would break the promise. `is_waiting`
 // marks the tasks of the line that have no thread.
 fn Scheduler.split_cores(self, line: [Task], edit pairs: [Pair], edit is_waiting: [Bool]) {
+  proved require is_waiting.size == @turns.waited.size and @turns.can_wait(line, is_waiting)
+  proved require accounts_for(line, pairs, is_waiting)
+  claim @turns.can_wait(line, is_waiting) and accounts_for(line, pairs, is_waiting)
+  claim @are_kept_or_split(pairs, old pairs)
+  claim pairs == old pairs or estimate(pairs, @kinds, @rates) > estimate(old pairs, @kinds, @rates)
+
   var is_asked = List.filled(is_waiting.size, false)
   for pair in pairs {
     if @task_to_wait(pair) is some(task) { is_asked[task] = true }
   }
 
   may_wait = @turns.with_more_waiting(line, is_waiting, is_asked)
-  for edit pair in pairs {
+  for core, edit pair in pairs {
+    invariant accounts_for(line, pairs, is_waiting)
+    invariant every task in line { may_wait[task] or not is_waiting[task] }
+    invariant @are_kept_or_split(pairs, old pairs) and pairs[core..] == (old pairs)[core..]
+    invariant pairs == old pairs
+      or estimate(pairs, @kinds, @rates) > estimate(old pairs, @kinds, @rates)
+
     task = @task_to_wait(pair) else continue
     if not may_wait[task] { continue }
     if pair.second == task { pair.second = none } else { pair.first = none }
     is_waiting[task] = true
   }
+
+  proof turns.fewer_can_wait(@turns, line, may_wait, is_waiting)
 }
 
 // Returns the task that's owed less, if the core is one to split.
@@ -29,4 +43,36 @@ fn Scheduler.task_to_wait(self, pair: Pair) -> Task? {
   if @rounds_observed - seen >= @settings.resample { return none }
 
   if @ledger.owed[first] >= @ledger.owed[second] { second } else { first }
+}
+
+// Each task of the line is either on one thread or waiting, and no other task is either.
+spec fn accounts_for(line: [Task], pairs: [Pair], is_waiting: [Bool]) -> Bool {
+  every task: Task {
+    line.count_of(task) <= 1
+      and threads_given(pairs, task) + Int(turns.is_marked(is_waiting, task)) == line.count_of(task)
+  }
+}
+
+spec fn Scheduler.are_kept_or_split(self, pairs: [Pair], before: [Pair]) -> Bool {
+  pairs.size == before.size
+    and every core, pair in pairs { pair == before[core] or @is_split_of(pair, before[core]) }
+}
+
+// The task that's owed more is left alone on its thread, where the table says that it does more
+// than the two together. Their kinds have met lately, and the core isn't sampling.
+spec fn Scheduler.is_split_of(self, pair: Pair, before: Pair) -> Bool {
+  (some(first), some(second)) = (before.first, before.second) else return false
+  (some(a), some(b)) = (@kinds.get(first), @kinds.get(second)) else return false
+  (some(first_owed), some(second_owed)) =
+    (@ledger.owed.get(first), @ledger.owed.get(second)) else return false
+  round = @rounds_observed + 1
+  before.purpose is not :sampling
+    and (@rates.last_seen(a, b) is some(met) and met >= round - @settings.resample)
+    and @rates.beside(a, b) + @rates.beside(b, a) < full_speed
+    and pair
+      == if second_owed > first_owed {
+        Pair { ..before, first: none }
+      } else {
+        Pair { ..before, second: none }
+      }
 }

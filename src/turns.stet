@@ -92,6 +92,18 @@ spec fn marked_count(marks: [Bool], tasks: [Task]) -> Int {
   tasks.count(task => is_marked(marks, task))
 }
 
+pub proof fn all_but_the_due_can_wait(turns: Turns, line: [Task], is_waiting: [Bool]) {
+  require turns.can_serve(line)
+  require every task in line[..turns.due_count(line)] { not is_marked(is_waiting, task) }
+  claim turns.can_wait(line, is_waiting)
+}
+
+pub proof fn fewer_can_wait(turns: Turns, line: [Task], more: [Bool], fewer: [Bool]) {
+  require turns.can_wait(line, more)
+  require every task in line { is_marked(more, task) or not is_marked(fewer, task) }
+  claim turns.can_wait(line, fewer)
+}
+
 // Marks the tasks that are waiting, and as many of those that are asked to as the promise allows.
 // Even a task that's due can wait, if one that's further back is running in its place.
 pub fn Turns.with_more_waiting(
@@ -100,6 +112,11 @@ pub fn Turns.with_more_waiting(
   is_waiting: [Bool],
   is_asked: [Bool],
 ) -> List<Bool> {
+  proved require is_waiting.size == @waited.size and @can_wait(line, is_waiting)
+  proved require every task: Task { line.count_of(task) <= 1 }
+  claim result.size == @waited.size and @can_wait(line, result)
+  claim every task in line { result[task] or not is_waiting[task] }
+
   var will_wait = List.filled(@waited.size, false)
   var waiting_ahead = line.count(task => is_waiting[task])
 
@@ -107,16 +124,40 @@ pub fn Turns.with_more_waiting(
   var room = line.size
 
   // Starting from the back leaves the threads to the tasks that have waited longest.
-  for task in reverse line {
+  for at, task in reverse line {
+    invariant waiting_ahead == marked_count(is_waiting, line[..at]) and waiting_ahead <= room
+    invariant every each in line[..at] { not will_wait[each] }
+    invariant every each in line[at..] { will_wait[each] or not is_waiting[each] }
+    invariant every place in at..line.size {
+      not will_wait[line[place]]
+        or room + marked_count(will_wait, line[at..place]) < @later_turns(line[place])
+    }
+
+    spec before = will_wait
     if is_waiting[task] { waiting_ahead -= 1 }
     places = min(room, @later_turns(task))
     if is_waiting[task] or (is_asked[task] and waiting_ahead < places) {
       will_wait[task] = true
       room = places - 1
     }
+
+    prove not line[at + 1..].has(task)
+    prove every place in at + 1..line.size {
+      marked_count(will_wait, line[at..place])
+        == Int(will_wait[task]) + marked_count(before, line[at + 1..place])
+    } by {
+      count_with_first(before, will_wait, line[at..place])
+    }
   }
 
   will_wait
+}
+
+proof fn count_with_first(before: [Bool], after: [Bool], tasks: [Task]) {
+  require tasks.size > 0
+  require every task in tasks[1..] { is_marked(after, task) == is_marked(before, task) }
+  claim marked_count(after, tasks)
+    == Int(is_marked(after, tasks[0])) + marked_count(before, tasks[1..])
 }
 
 // Ends a round, in which `is_waiting` marks the tasks of the line that didn't run.
