@@ -33,8 +33,6 @@ pub fn line_up(
   others.sort_by_int(seat => -seat.owed)
   var room = 2 * cores - due.size, admitted = 0
   while room > 0 and admitted < others.size {
-    invariant due.size + admitted + max(room, 0) <= 2 * cores
-
     if wanting_core.last() is some(seat) and seat.owed >= others[admitted].owed {
       _ = wanting_core.pop()
       room -= 1

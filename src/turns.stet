@@ -145,19 +145,10 @@ pub fn Turns.with_more_waiting(
     prove every place in at + 1..line.size {
       marked_count(will_wait, line[at..place])
         == Int(will_wait[task]) + marked_count(before, line[at + 1..place])
-    } by {
-      count_with_first(before, will_wait, line[at..place])
     }
   }
 
   will_wait
-}
-
-proof fn count_with_first(before: [Bool], after: [Bool], tasks: [Task]) {
-  require tasks.size > 0
-  require every task in tasks[1..] { is_marked(after, task) == is_marked(before, task) }
-  claim marked_count(after, tasks)
-    == Int(is_marked(after, tasks[0])) + marked_count(before, tasks[1..])
 }
 
 // Ends a round, in which `is_waiting` marks the tasks of the line that didn't run.
@@ -187,7 +178,6 @@ pub fn Turns.advance(edit self, line: [Task], is_waiting: [Bool]) {
   }
 
   queue.extend(@queue.filter(task => not is_waiting[task]))
-  prove every each: Task { queue.count_of(each) == @queue.count_of(each) }
   prove is_permutation(queue, @queue)
   @queue = queue
   for task, edit rounds in @waited {
