@@ -4,7 +4,8 @@
 - **What should `--take-turns` do when a split would break the promise?** The ticket's three conditions
   don't mention the promise, and two tasks on one core with `--promise 1` can't take turns at all.
   Rule 2 wins, and that core stays shared for the round. The task that's owed less could sometimes run
-  alone in its place, which would do more work, but would put the other further behind.
+  alone in its place, which would do more work, but would put the other further behind. It matters
+  even under the default promise, when it has no turn to spare: README.md has an example.
 - **Should the cost of sampling count a split that a sample prevented?** It doesn't. The pairs that a
   sample replaced are priced as sharing their cores, so with `--take-turns` the cost can read low.
 
