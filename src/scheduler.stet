@@ -68,6 +68,13 @@ pub Scheduler is Policy {
     claim every rounds in @turns.waited { rounds < @settings.promise }
     claim identical(@ledger, old @ledger)
 
+    // Fairness costs throughput, so it's only for a task that has another to catch up with.
+    claim every pair in result.pairs {
+      pair.purpose is not :fairness
+        or @is_left_behind(pair.first, ready)
+        or @is_left_behind(pair.second, ready)
+    }
+
     // Every round looks for both kinds of swap, and judges each by the learned table.
     claim matching.swap_between_cores called and bench.bring_in_partners called
     claim before Plan.swap_for_throughput(_, judged_by, _, _) { identical(judged_by, old @rates) }
@@ -129,6 +136,16 @@ pub Scheduler is Policy {
       partner = reading.partner else continue
       @rates.record(@kinds[reading.task], @kinds[partner], reading.progress, @rounds_observed)
     }
+  }
+}
+
+// The thread's task is more than the tolerance behind both its equal share and another ready task.
+spec fn Scheduler.is_left_behind(self, thread: Task?, ready: [Bool]) -> Bool {
+  task = thread else return false
+  owed = @ledger.owed.get(task) else return false
+  limit = @settings.tolerance * full_speed
+  owed > limit and any other: Task {
+    is_ready(ready, other) and other < @ledger.owed.size and owed - @ledger.owed[other] > limit
   }
 }
 

@@ -131,6 +131,37 @@ test "while a task waits, a thread is idle only for one that's as far behind" (s
   }
 }
 
+test "a task is favored only if it's behind both its share and another ready task" (seed: Int) {
+  var rng = random.new(seed)
+  settings = Settings { ..random_settings(edit rng), tolerance: 1 }
+  var scheduler = Scheduler(settings)
+  for round in 0..60 {
+    // For ten rounds in each twenty, the tasks that are ahead stay away.
+    owed = scheduler.ledger.owed
+    ready = owed.map(debt => not rng.chance(0.1) and (round % 20 < 10 or debt > 0))
+    debts = List.filled_by(owed.size, task => task).filter(task => ready[task]).map(at => owed[at])
+    pairs = scheduler.choose(ready).pairs
+    readings = hostile_readings(edit rng, pairs)
+    for pair in pairs {
+      is_behind = [pair.first, pair.second].any(thread => {
+        thread is some(task) and owed[task] > 1000 and debts.any(debt => owed[task] - debt > 1000)
+      })
+
+      if pair.purpose is :fairness { expect is_behind }
+    }
+
+    // While any task waits, a whole core takes twice the tolerance.
+    for reading in readings {
+      if reading.partner is none and readings.size < debts.size {
+        own = owed[reading.task]
+        expect own > 2000 and debts.any(debt => own - debt > 2000)
+      }
+    }
+
+    scheduler.observe(ready, readings)
+  }
+}
+
 test "with a core for every ready task, each runs alone, whatever came before" (seed: Int) {
   var rng = random.new(seed)
   settings = random_settings(edit rng)
