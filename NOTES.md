@@ -19,14 +19,17 @@ The owner has accepted the answers to all earlier questions. They're under "Sett
 4. No task runs on two threads at once, or while it isn't ready. On both sides, a pipeline's task
    never runs before its round, before its `after` tasks have finished, or once its work is done.
 5. Progress that a task loses unfairly is never forgotten, and is made up as far as rule 2 allows,
-   until the task finishes. It then keeps its final lag.
+   until the task finishes. It then keeps its final lag. What every ready task is owed can't be made
+   up among them, and counts again when a task is ready that's owed less.
 6. The comparison is honest: both ways of pairing get the same tasks, phases and cores, and the
    learned throughput includes what sampling and fairness cost.
 7. Every accepted pipeline finishes, with all its work done and the promise kept.
 8. No core is shared, even for a sample, in a round with a core for every ready task.
 9. A core is split only where the learned table says that one task alone does more than the two
    together.
-10. Without `--take-turns`, no core is split, and a run prints what it did before there was that option.
+10. Without `--take-turns`, no core is split.
+11. No core is marked for fairness unless one of its tasks is more than the tolerance behind both its
+    equal share and another ready task.
 
 ## Other rules
 ### Settled by the owner

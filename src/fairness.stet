@@ -1,6 +1,6 @@
 // Makes up unfair slowdown, by the cheapest remedy first. Tasks that are owed the most get the
 // threads. One that's behind by more than the tolerance also gets a gentle partner, and at twice
-// the tolerance, a core to itself.
+// the tolerance, a core to itself. If every ready task is behind, both count from the least behind.
 import ./hardware { Count, Rounds, Task, full_speed }
 import ./plan { Plan, Seat, empty_seat, seats_held }
 import ./rates { Kind, Rates, kind_count }

@@ -1,6 +1,6 @@
 // Tracks unfair slowdown. Every ready task earns an equal share of each round's progress, whether
 // or not it runs, and is owed the difference between what it has earned and what it has made.
-import ./hardware { Count, Reading }
+import ./hardware { Count, Reading, Task }
 
 pub type Ledger {
   pub readonly owed: List<Int>,  // This is negative for a task that's ahead.
@@ -20,6 +20,12 @@ pub fn Ledger.settle(edit self, ready: [Bool], readings: [Reading]) {
   @remainder = pot - share * ready_count
   credit(edit @owed, ready, share)
   debit(edit @owed, readings)
+}
+
+// How far behind all of these tasks are. That much can't be made up among them.
+pub fn Ledger.common_debt(self, tasks: [Task]) -> Int {
+  least = tasks.min_by(task => @owed[task]) else return 0
+  max(@owed[least], 0)
 }
 
 fn credit(edit owed: [Int], ready: [Bool], share: Int) {

@@ -6,7 +6,7 @@ pub data Seat {
   task: Task?,
   kind: Kind,
   is_due: Bool = false,  // It has to run in this round, to keep the promise.
-  owed: Int = 0,
+  owed: Int = 0,         // Its debt, less what every ready task is owed.
 }
 
 pub const empty_seat = Seat { task: none, kind: idle }

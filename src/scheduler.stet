@@ -189,8 +189,9 @@ fn Scheduler.fair_plan(self, line: [Task], due_count: Size) -> Plan {
   claim have_kinds(result.seats, @kinds)
   claim fairness.give_gentle_partners(rates: @rates, tolerance: @settings.tolerance) called
 
-  due = @seats_for(line[..due_count], is_due: true)
-  others = @seats_for(line[due_count..], is_due: false)
+  common_debt = @ledger.common_debt(line)
+  due = @seats_for(line[..due_count], common_debt, is_due: true)
+  others = @seats_for(line[due_count..], common_debt, is_due: false)
   var plan = fairness.line_up(@turns.cores, @settings.tolerance, due, others)
   spec lined_up = plan
   fairness.give_gentle_partners(edit plan, @rates, @settings.tolerance)
@@ -198,7 +199,7 @@ fn Scheduler.fair_plan(self, line: [Task], due_count: Size) -> Plan {
   plan
 }
 
-fn Scheduler.seats_for(self, tasks: [Task], is_due: Bool) -> List<Seat> {
+fn Scheduler.seats_for(self, tasks: [Task], common_debt: Int, is_due: Bool) -> List<Seat> {
   claim result.size == tasks.size and have_kinds(result, @kinds)
   claim every seat in result {
     seat.is_due == is_due and seat.task is some(task) and tasks.has(task)
@@ -206,5 +207,10 @@ fn Scheduler.seats_for(self, tasks: [Task], is_due: Bool) -> List<Seat> {
 
   claim every task: Task { seats_held(result, task) == tasks.count_of(task) }
 
-  tasks.map(task => Seat { task, kind: @kinds[task], is_due, owed: @ledger.owed[task] })
+  tasks.map(task => Seat {
+    task,
+    kind: @kinds[task],
+    is_due,
+    owed: @ledger.owed[task] - common_debt,
+  })
 }

@@ -66,6 +66,20 @@ test "ready tasks run in time on many cores too" {
   expect_turns_kept(edit rng, Settings { ..settings, take_turns: each(false, true) })
 }
 
+fn Scheduler.debts_of_ready(self, ready: [Bool]) -> List<Int> {
+  List
+    .filled_by(ready.size, task => task)
+    .filter(task => ready[task])
+    .map(task => @ledger.owed[task])
+}
+
+// If every ready task is behind, debts count from the one that's least behind.
+fn Scheduler.debts_that_count(self, ready: [Bool]) -> List<Int> {
+  of_ready = @debts_of_ready(ready)
+  start = if of_ready.all(debt => debt > 0) { of_ready.min() else 0 } else { 0 }
+  @ledger.owed.map(debt => debt - start)
+}
+
 test "whatever the promise, the threads that it leaves free are used to repay debts" (seed: Int) {
   var rng = random.new(seed)
   settings = Settings { ..random_settings(edit rng), tolerance: 1, resample: 100 }
@@ -78,7 +92,7 @@ test "whatever the promise, the threads that it leaves free are used to repay de
       settings.cores,
     )
 
-    owed = scheduler.ledger.owed
+    owed = scheduler.debts_that_count(ready)
     choice = scheduler.choose(ready)
     readings = hostile_readings(edit rng, choice.pairs)
 
@@ -116,7 +130,7 @@ test "while a task waits, a thread is idle only for one that's as far behind" (s
   var scheduler = Scheduler(Settings { tasks, cores, promise, tolerance: 1 })
   for _ in 0..150 {
     ready = List.filled_by(tasks, _ => not rng.chance(0.03))
-    owed = scheduler.ledger.owed
+    owed = scheduler.debts_that_count(ready)
     pairs = scheduler.choose(ready).pairs
     readings = hostile_readings(edit rng, pairs)
     for task, is_ready in ready {
@@ -139,7 +153,7 @@ test "a task is favored only if it's behind both its share and another ready tas
     // For ten rounds in each twenty, the tasks that are ahead stay away.
     owed = scheduler.ledger.owed
     ready = owed.map(debt => not rng.chance(0.1) and (round % 20 < 10 or debt > 0))
-    debts = List.filled_by(owed.size, task => task).filter(task => ready[task]).map(at => owed[at])
+    debts = scheduler.debts_of_ready(ready)
     pairs = scheduler.choose(ready).pairs
     readings = hostile_readings(edit rng, pairs)
     for pair in pairs {
