@@ -321,6 +321,11 @@ test "a bad pipeline, or an option that doesn't go with it, is refused" with sce
       "task a run_network:2\ntask b find_seeds:2 after a\ntask c write_codes:2 after b\n",
       "--promise has to be at least 2",
     ),
+    (
+      "p.txt",
+      "# One comment.\rtask a run_network:3\r\n\r\ntask b merge_blocks:3\ntask c\rwrite_codes:2\n",
+      "line 5: a task needs at least one PHASE:WORK",
+    ),
     ("p.txt --rounds 2000", "task a run_network:2\n", "--rounds"),
     ("p.txt --tasks 14", "task a run_network:2", "--tasks"),
     ("p.txt --phase 40", "task a run_network:2", "--phase"),
@@ -860,4 +865,30 @@ test "good partners aren't kept apart once the task that got ahead has ended" wi
     learned = lines.filter(line => line.starts_with("learned"))[0].words().list()
     expect learned[1].to_int() is some(rounds) and 4220 <= rounds <= 4260
   })
+}
+
+test "a lone carriage return ends a line, and its comment" with scenarios {
+  expect_report(
+    "--cores 2",
+    "task a run_network:3 # first\rtask b merge_blocks:3\r\rtask c write_codes:2 after a b\r",
+    """
+      When each task was ready and done, with its final lag and most frequent partner
+      task  ready  done  lag  partner  done if arbitrary
+      a         1     3  0.0  (none)                   3
+      b         1     3  0.0  (none)                   3
+      c         4     5  0.0  (none)                   5
+
+      Critical path: a > c
+
+      Results
+      (a task alone does 1 unit of work a round, and lag is work behind an equal share)
+      pairing    rounds  throughput  worst lag  longest wait
+      learned         5        1.60        0.0             0
+      arbitrary       5        1.60        0.0             0
+
+      Throughput: +0.0% against arbitrary pairing
+      Sampling: 0 of 10 core-rounds, at a cost of 0.00% of the throughput
+      Promise: every ready task runs within 2 rounds
+      """,
+  )
 }
