@@ -1,3 +1,5 @@
+import random
+
 test "a file is read as it's written" {
   pipeline = parse(
     "\u{feff}phase unzip 80 5 030 100\r\n\n  # a comment\n"
@@ -102,4 +104,30 @@ test "bytes that aren't UTF-8 are refused by line, unless they're in a comment" 
   stray: [u8] = [0xe9]
   expect refusal_of(concat(["task a run_network:1 # ", stray])) == "accepted"
   expect refusal_of(concat(["\ntask a", stray, " run_network:1"])).starts_with("2: ")
+}
+
+test "every task is read, and every line counted, whatever its comment and its end" (seed: Int) {
+  var rng = random.new(seed), file = List<u8>(), names = List<Text>(), last_end = ""
+  line_count = rng.between(1, 12)
+  for number in 1..=line_count {
+    file.extend(last_end)
+    start = file.size
+    if number == line_count or rng.chance(0.5) {
+      names.push("t{number}")
+      file.extend("task t{number} run_network:1")
+    }
+
+    if rng.chance(0.3) { file.extend([" ", "\t", "\u{c}"][rng.below(3)]) }
+    if rng.chance(0.5) {
+      bytes = List.filled_by(rng.below(8), _ => u8(rng.below(256)))
+      file.extend(concat(["#", bytes.filter(byte => byte is not '\r' | '\n')]))
+    }
+
+    // A line feed can't end an empty line after a carriage return, since the two are one end.
+    is_feed_taken = last_end == "\r" and file.size == start
+    last_end = ["\r", "\r\n", "\n"][rng.below(if is_feed_taken { 2 } else { 3 })]
+  }
+
+  expect parse(concat([file, each("", last_end)])).jobs.map(job => job.name) == names
+  expect refusal_of(concat([file, last_end, "bad"])).starts_with("{line_count + 1}: ")
 }
