@@ -30,6 +30,7 @@ The owner has accepted the answers to all earlier questions. They're under "Sett
 10. Without `--take-turns`, no core is split.
 11. No core is marked for fairness unless one of its tasks is more than the tolerance behind both its
     equal share and another ready task.
+12. Every task in a pipeline's file runs, or the file is refused.
 
 ## Other rules
 ### Settled by the owner
@@ -76,8 +77,10 @@ The owner has accepted the answers to all earlier questions. They're under "Sett
 - No word is reserved, so a task can be called `at` or `after`. A task and a phase can share a name,
   and capitals make a name different.
 - A task can be named twice in one `after`, which changes nothing. A number can have leading zeros.
-- White space is spaces, tabs, carriage returns and form feeds. A comment can start in the middle of a
-  word, and can hold any bytes. A byte-order mark at the start of the file is skipped.
+- White space is spaces, tabs and form feeds. A comment can start in the middle of a word, and can hold
+  any bytes but a line's end. A byte-order mark at the start of the file is skipped.
+- Only line feeds and carriage returns end lines. A form feed or one of Unicode's line separators
+  doesn't end a comment.
 - There's no limit on a line's length, on a task's phases or on a run's rounds.
 - Rounds with nothing ready count toward `--resample`.
 

@@ -40,10 +40,13 @@ pub Refusal is Shown {
 pub fn parse(file: [u8]) -> Pipeline {
   var names = Names { phases: workload.built_in_phases(), tasks: Map() }, jobs = List<Job>()
   var number = 0
-  for line in (file.strip_prefix("\u{feff}") else file).split('\n') {
-    number += 1
-    words = line.cut('#').0.words().list()
-    read_line(edit names, edit jobs, words) catch problem { fail Refusal.bad_line(number, problem) }
+  for piece in (file.strip_prefix("\u{feff}") else file).split('\n') {
+    // A carriage return ends a line too, but with a line feed after it, the two are one end.
+    for line in (piece.strip_suffix("\r") else piece).split('\r') {
+      number += 1
+      words = line.cut('#').0.words().list()
+      read_line(edit names, edit jobs, words) catch e { fail Refusal.bad_line(number, e) }
+    }
   }
 
   if jobs.is_empty() { fail Refusal.no_tasks }
