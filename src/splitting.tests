@@ -1,6 +1,10 @@
 import random
 import ./fixtures { bully, fewest_to_run, waiting }
 import ./hardware { Pair, Purpose, Reading, Task }
+import ./machine { Machine }
+import ./pipeline
+import ./pipeline_model
+import ./trial { Trial }
 
 // Task 0 is a bully and task 1 waits for memory. They met in round 1, at these speeds.
 fn after_meeting(first_speed: Int, second_speed: Int) -> Scheduler {
@@ -121,5 +125,44 @@ test "a round is the usual one, with every split that's called for and keeps the
       partner = reading.partner else continue
       last_met[(scheduler.kinds[reading.task], scheduler.kinds[partner])] = round
     }
+  }
+}
+
+// What the coming round would run if it took no sample.
+fn Scheduler.unsampled_pairs(self, ready: [Bool]) -> List<Pair> {
+  // With the same estimates, all just confirmed, there's nothing to sample.
+  var informed = Scheduler { ..self, settings: Settings { ..@settings, take_turns: false } }
+  kinds = List.filled_by(rates.unmeasured, kind => Kind(kind))
+  for own in kinds {
+    for partner in kinds {
+      informed.rates.record(own, partner, @rates.beside(own, partner), @rounds_observed + 1)
+    }
+  }
+
+  var pairs = informed.choose(ready).pairs
+  expect pairs.all(pair => pair.purpose is not :sampling)
+  var is_waiting = informed.turns.waited.map(rounds => rounds > 0)
+  if @settings.take_turns {
+    @split_cores(@turns.line(ready), edit pairs, edit is_waiting)
+  }
+
+  pairs
+}
+
+test "a round is charged what it would have made with no sample, less what it makes" (seed: Int) {
+  var rng = random.new(seed)
+  drawn = Frozen.of(pipeline.parse(pipeline_model.draw(edit rng).file))
+  (tasks, cores, resample) = (drawn.jobs.size, rng.between(1, 3), rng.between(1, 6))
+  promise = turns.shortest_promise(tasks, cores) + [0, 1, 100][rng.below(3)]
+  var scheduler =
+    Scheduler(Settings { tasks, cores, promise, resample, take_turns: each(false, true) })
+  var trial = Trial.for_pipeline(drawn, seed), truth = Machine.for_pipeline(drawn, seed), cost = 0
+  while not trial.is_finished() {
+    unsampled = scheduler.unsampled_pairs(truth.ready())
+    pairs = trial.play(edit scheduler).pairs
+    cost += unsampled.sum(pair => truth.true_progress(pair))
+    cost -= pairs.sum(pair => truth.true_progress(pair))
+    expect trial.score.sampling_cost == cost
+    _ = truth.run(pairs)
   }
 }
