@@ -6,8 +6,6 @@
   Rule 2 wins, and that core stays shared for the round. The task that's owed less could sometimes run
   alone in its place, which would do more work, but would put the other further behind. It matters
   even under the default promise, when it has no turn to spare: README.md has an example.
-- **Should the cost of sampling count a split that a sample prevented?** It doesn't. The pairs that a
-  sample replaced are priced as sharing their cores, so with `--take-turns` the cost can read low.
 
 The owner has accepted the answers to all earlier questions. They're under "Settled by the owner".
 
@@ -31,6 +29,7 @@ The owner has accepted the answers to all earlier questions. They're under "Sett
 11. No core is marked for fairness unless one of its tasks is more than the tolerance behind both its
     equal share and another ready task.
 12. Every task in a pipeline's file runs, or the file is refused.
+13. The cost of sampling includes the splits that samples prevent.
 
 ## Other rules
 ### Settled by the owner
@@ -65,8 +64,9 @@ The owner has accepted the answers to all earlier questions. They're under "Sett
 - Arbitrary pairing gives ready tasks equal turns, spreads them over the cores and pairs them at random.
   It keeps the same promise. If that has no slack, the order of its turns is drawn only once, so on
   few cores the gain depends more on the seed.
-- The cost of sampling is the true progress of the pairs that samples replaced, less the samples'
-  own. The scheduler never sees it, and it's negative if the samples were the better pairs.
+- A sample costs the true progress that its round would have made without it, less what the round makes
+  with it. Both include the splits that the rules and the promise allow, on every core, and leave out
+  noise. The scheduler never sees the cost, and it's negative if the round was better for the sample.
 
 ### In the built-in mix
 - Tasks never finish. After each four phases, a task waits for input. It isn't ready then, and earns

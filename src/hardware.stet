@@ -34,8 +34,9 @@ pub spec fn threads_given(pairs: [Pair], task: Task) -> Int {
 }
 
 pub data Choice {
-  pairs: List<Pair>,          // There's one for each core.
-  given_up: List<Pair> = [],  // What the cores that are sampling had before the sample's swap.
+  pairs: List<Pair>,  // There's one for each core.
+  // If the round takes a sample, what each core would have run otherwise, with any splits.
+  without_sample: List<Pair>? = none,
 }
 
 // One thread's counters, after a round.

@@ -21,7 +21,7 @@ pub fn play<P: Policy>(
 pub fn play_round<P: Policy>(edit policy: P, edit machine: Machine) -> Played {
   ready = machine.ready()
   choice = policy.choose(ready)
-  unsampled = choice.pairs.filter(pair => pair.purpose is not :sampling) + choice.given_up
+  unsampled = choice.without_sample else choice.pairs
   sampling_cost = unsampled.sum(pair => machine.true_progress(pair))
     - choice.pairs.sum(pair => machine.true_progress(pair))
   readings = machine.run(choice.pairs)

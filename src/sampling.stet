@@ -1,32 +1,26 @@
 // Tries pairings that the matching wouldn't choose, so that the table doesn't stay wrong.
-import ./hardware { Pair, RoundNumber, Rounds }
+import ./hardware { RoundNumber, Rounds }
 import ./plan { Plan }
 import ./rates { Kind, Rates, kind_count, unmeasured }
 
-// Makes at most one swap, to bring together the two kinds that have gone longest without a reading.
-// Kinds that have met in the last `resample` rounds don't qualify. Returns the pairs given up.
-pub fn take_sample(
-  edit plan: Plan,
+// Makes a swap that `stalest_swap` found, and marks the cores that it changes.
+pub fn take_sample(edit plan: Plan, thread: Size, other: Size) {
+  proved require plan.can_swap(thread, other)
+  claim plan.is_reseating_of(old plan)
+
+  plan.reserve(thread, :sampling)
+  if other < plan.threads() { plan.reserve(other, :sampling) }
+  plan.swap_onto_reserved(thread, other)
+}
+
+// Finds a swap that brings together the two kinds that have gone longest without a reading. Kinds
+// that have met in the last `resample` rounds don't qualify.
+pub fn stalest_swap(
+  plan: Plan,
   rates: Rates,
   round: RoundNumber,
   resample: Rounds,
-) -> List<Pair> {
-  claim plan.is_reseating_of(old plan)
-  claim if result.is_empty() { plan == old plan }
-
-  (thread, other) = stalest_swap(plan, rates, round, resample) else return []
-  var given_up: List<Pair> = [plan.pair(plan.core_of(thread))]
-  plan.reserve(thread, :sampling)
-  if other < plan.threads() {
-    given_up.push(plan.pair(plan.core_of(other)))
-    plan.reserve(other, :sampling)
-  }
-
-  plan.swap_onto_reserved(thread, other)
-  given_up
-}
-
-fn stalest_swap(plan: Plan, rates: Rates, round: RoundNumber, resample: Rounds) -> (Size, Size)? {
+) -> (Size, Size)? {
   claim if result is some((thread, other)) { plan.can_swap(thread, other) }
 
   census = Census(plan)

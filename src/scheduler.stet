@@ -82,7 +82,7 @@ pub Scheduler is Policy {
 
     // Unless it samples, a round leaves the pairs that fairness chose only for a higher estimate.
     claim any Scheduler.fair_plan returned fair {
-      not result.given_up.is_empty()
+      result.without_sample is not none
         or result.pairs == fair.pairs()
         or estimate(result.pairs, @kinds, @rates) > estimate(fair.pairs(), @kinds, @rates)
     }
@@ -102,21 +102,23 @@ pub Scheduler is Policy {
     spec fair = plan
     matching.swap_between_cores(edit plan, @rates)
     bench.bring_in_partners(edit plan, @rates, @settings.tolerance)
-    given_up = @sample(edit plan, line.size)
     proof reseating_keeps_everyone(fair, plan, line, due_count)
-    proof bench_has_the_rest(plan, line, due_count)
-    var pairs = plan.pairs(), is_waiting = plan.on_bench(ready.size)
-    proof turns.all_but_the_due_can_wait(@turns, line, is_waiting)
+
+    // A sample can change which cores are split, even among those that it doesn't touch.
+    var without_sample: List<Pair>? = none
+    if @swap_to_sample(plan, line.size) is some((thread, other)) {
+      without_sample = @carry_out(plan, line).0
+      sampling.take_sample(edit plan, thread, other)
+      proof reseating_keeps_everyone(fair, plan, line, due_count)
+    }
 
     // The swaps compare plans' totals, and the claim compares the estimates of their pairs.
     proof total_is_estimate(fair, fair.pairs(), @kinds, @rates)
-    proof total_is_estimate(plan, pairs, @kinds, @rates)
+    proof total_is_estimate(plan, plan.pairs(), @kinds, @rates)
 
-    if @settings.take_turns { @split_cores(line, edit pairs, edit is_waiting) }
-
-    prove accounts_for(line, pairs, is_waiting)
+    (pairs, is_waiting) = @carry_out(plan, line)
     @turns.advance(line, is_waiting)
-    Choice { pairs, given_up }
+    Choice { pairs, without_sample }
   }
 
   fn observe(edit self, ready: [Bool], readings: [Reading]) {
@@ -149,13 +151,33 @@ spec fn Scheduler.is_left_behind(self, thread: Task?, ready: [Bool]) -> Bool {
   }
 }
 
-fn Scheduler.sample(self, edit plan: Plan, ready_count: Size) -> List<Pair> {
-  claim plan.is_reseating_of(old plan)
-  claim if result.is_empty() { plan == old plan }
+fn Scheduler.swap_to_sample(self, plan: Plan, ready_count: Size) -> (Size, Size)? {
+  claim if result is some((thread, other)) { plan.can_swap(thread, other) }
 
   // While there's a core for every ready task, none is shared, even for a sample.
-  if ready_count <= @settings.cores { return [] }
-  sampling.take_sample(edit plan, @rates, @rounds_observed + 1, @settings.resample)
+  if ready_count <= @settings.cores { return none }
+  sampling.stalest_swap(plan, @rates, @rounds_observed + 1, @settings.resample)
+}
+
+// Returns the pairs that a plan runs after any splits, and marks the tasks that it leaves waiting.
+fn Scheduler.carry_out(self, plan: Plan, line: [Task]) -> (List<Pair>, List<Bool>) {
+  proved require @turns.can_serve(line) and every task: Task { line.count_of(task) <= 1 }
+  proved require seats_everyone(plan, line, @turns.due_count(line))
+  claim @turns.can_wait(line, result.1) and accounts_for(line, result.0, result.1)
+  claim result.0.size == plan.cores and result.1.size == @settings.tasks
+  claim any Plan.pairs returned planned {
+    planned == plan.pairs()
+      and (result.0 == planned
+        or (@settings.take_turns
+          and @are_kept_or_split(result.0, planned)
+          and estimate(result.0, @kinds, @rates) > estimate(planned, @kinds, @rates)))
+  }
+
+  var pairs = plan.pairs(), is_waiting = plan.on_bench(@settings.tasks)
+  proof bench_has_the_rest(plan, line, @turns.due_count(line))
+  proof turns.all_but_the_due_can_wait(@turns, line, is_waiting)
+  if @settings.take_turns { @split_cores(line, edit pairs, edit is_waiting) }
+  (pairs, is_waiting)
 }
 
 // Each task of the line has a seat, and the seats of those that are due say so.

@@ -110,7 +110,7 @@ test "whatever the promise, the threads that it leaves free are used to repay de
 
     // A swap with the bench passes over less than two tolerances of debt. So apart from a sample,
     // only the promise lets a task run while another waits that's owed four more.
-    if choice.given_up.is_empty() {
+    if choice.without_sample is none {
       for task in ready_tasks {
         if readings.any(reading => reading.task == task) { continue }
         expect readings.count(reading => owed[reading.task] + 4000 <= owed[task]) <= forced
@@ -189,7 +189,7 @@ test "with a core for every ready task, each runs alone, whatever came before" (
     readings = hostile_readings(edit rng, choice.pairs)
     if ready_count <= settings.cores {
       expect readings.size == min(ready_count, settings.tasks)
-      expect readings.all(reading => reading.partner is none) and choice.given_up.is_empty()
+      expect readings.all(reading => reading.partner is none) and choice.without_sample is none
     }
 
     scheduler.observe(ready, readings)
@@ -220,7 +220,7 @@ test "a round that brings in no waiting task leaves no gain from swapping betwee
   ready = List.filled(tasks, true)
   for _ in 0..15 {
     choice = scheduler.choose(ready)
-    matched = choice.pairs.filter(pair => pair.purpose is :throughput) + choice.given_up
+    matched = (choice.without_sample else choice.pairs).filter(pair => pair.purpose is :throughput)
     for at, one in matched {
       for other in matched[..at] {
         for (a, b) in [(other.first, other.second), (other.second, other.first)] {

@@ -94,7 +94,8 @@ test "a round is the usual one, with every split that's called for and keeps the
     usual = without_turns.choose(ready)
     choice = scheduler.choose(ready)
     rounds_left = before.rounds_left(ready, choice.pairs)
-    expect choice.given_up == usual.given_up and fewest_to_run(rounds_left, cores) == 0
+    expect (choice.without_sample is none) == (usual.without_sample is none)
+    expect fewest_to_run(rounds_left, cores) == 0
 
     for core, pair in usual.pairs {
       var expected = pair

@@ -63,18 +63,19 @@ pub type Score {
   // The furthest that any task has been behind an equal share of the progress.
   pub readonly worst_lag: F64 = 0.0,
   pub readonly sampling_core_rounds: Int = 0,
-  // How much more progress those cores would have made with the pairs that they gave up.
+  // How much more progress their rounds would have made without the samples.
   pub readonly sampling_cost: Int = 0,
 }
 
 fn Score.new(tasks: Count) -> Score { Score { tasks: List.filled(tasks, TaskScore {}) } }
 
 fn Score.charge_sampling(edit self, choice: Choice, truth: Machine) {
-  for pair in choice.given_up { @sampling_cost += truth.true_progress(pair) }
-  for pair in choice.pairs {
-    if pair.purpose is :sampling {
-      @sampling_core_rounds += 1
-      @sampling_cost -= truth.true_progress(pair)
+  @sampling_core_rounds += choice.pairs.count(pair => pair.purpose is :sampling)
+  without_sample = choice.without_sample else return
+  for core, pair in choice.pairs {
+    given_up = without_sample[core]
+    if given_up != pair {
+      @sampling_cost += truth.true_progress(given_up) - truth.true_progress(pair)
     }
   }
 }

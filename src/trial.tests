@@ -39,7 +39,11 @@ test "a sample costs what the pairs that it replaced would have made, less its o
       Pair { first: none, second: none, purpose: :sampling },
       Pair { first: 2, second: 3 },
     ],
-    given_up: [Pair { first: 0, second: none }, Pair { first: none, second: 1 }],
+    without_sample: [
+      Pair { first: 0, second: none },
+      Pair { first: none, second: 1 },
+      Pair { first: 2, second: 3 },
+    ],
   }
 
   var score = Score(4), ran = copy truth
@@ -48,4 +52,19 @@ test "a sample costs what the pairs that it replaced would have made, less its o
   expect score.sampling_core_rounds == 2
   expect score.sampling_cost == 2000 - truth.true_progress(sampled)
   expect (observed - truth.true_progress(sampled)).abs() <= observed / 20
+}
+
+test "a sample also costs a split that it prevents on another core" {
+  truth = Machine(4, 40, 1)
+  (sampled, shared) = (Pair { first: 0, second: 1 }, Pair { first: 2, second: 3 })
+  var score = Score(4)
+  score.charge_sampling(
+    Choice {
+      pairs: [Pair { ..sampled, purpose: :sampling }, shared],
+      without_sample: [sampled, Pair { ..shared, second: none }],
+    },
+    truth,
+  )
+  expect score.sampling_core_rounds == 1
+  expect score.sampling_cost == 1000 - truth.true_progress(shared)
 }
