@@ -31,6 +31,16 @@ awk 'BEGIN { for (n = 1; n <= 1000000; n++) print "task", n, "count_kmers:1" }' 
 grep -Eq '^learned +3 +333333\.33 +0\.5 +1$' out
 grep -Eq '^arbitrary +4 ' out
 
+# A very wide step leaves no debt to a task that comes after it.
+{
+  seq -f 'task a%g sort_block:1' 20000
+  echo 'task solo run_network:100 at 10'
+  seq -f 'task b%g run_network:100 at 11' 19999
+} > after_wide
+"$PROGRAM" --pipeline after_wide --cores 10000 --trace > out
+grep -Eq '^solo +10 +21[6-8] +-?0\.[0-2] ' out
+test "$(grep -c fairness out)" = 0
+
 # One task too many.
 echo 'task extra find_seeds:1' >> wide
 status=0
