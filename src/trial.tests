@@ -1,4 +1,6 @@
+import random
 import ./arbitrary { Arbitrary }
+import ./ledger { Ledger }
 
 test "a score counts progress, and the waits and lag of ready tasks only" {
   var score = Score(3)
@@ -67,4 +69,29 @@ test "a sample also costs a split that it prevents on another core" {
   )
   expect score.sampling_core_rounds == 1
   expect score.sampling_cost == 1000 - truth.true_progress(shared)
+}
+
+test "whoever was ready before, a debt is within 0.05 of the report's lag" (seed: Int) {
+  // Among many tasks, a rounding error can be large. Among a few, small ones can add up.
+  (tasks, repeats) = each((400, 3), (4, 200))
+  var rng = random.new(seed), ledger = Ledger(tasks), score = Score(tasks)
+  cycle = List.filled_by(rng.between(2, 5), _ => {
+    ready_count = rng.between(0, if rng.chance(0.5) { 2 } else { tasks })
+    var ready = List.filled_by(tasks, task => task < ready_count)
+    rng.shuffle(edit ready)
+    running = List.filled_by(tasks, at => u32(at)).filter(task => ready[task] and rng.chance(0.7))
+    readings = running.map(task => {
+      Reading { task, partner: none, progress: rng.between(1, 1000), memory: 0, vector: 0 }
+    })
+
+    (ready, readings)
+  })
+
+  for _ in 0..repeats {
+    for (ready, readings) in cycle {
+      ledger.settle(ready, readings)
+      score.add(ready, readings)
+      for task, owed in ledger.owed { expect (F64(owed) - score.tasks[task].lag).abs() <= 50.0 }
+    }
+  }
 }
