@@ -30,6 +30,8 @@ The owner has accepted the answers to all earlier questions. They're under "Sett
     equal share and another ready task.
 12. Every task in a pipeline's file runs, or the file is refused.
 13. The cost of sampling includes the splits that samples prevent.
+14. However many tasks came before, a task is favored only for its own lag, as the report counts it,
+    give or take 0.1 for rounding.
 
 ## Other rules
 ### Settled by the owner

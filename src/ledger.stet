@@ -2,23 +2,34 @@
 // or not it runs, and is owed the difference between what it has earned and what it has made.
 import ./hardware { Count, Reading, Task }
 
+// Rounding errors are counted in this many parts of a unit of progress.
+const parts = 1_000_000_000
+
+// A debt stays within 0.04 rounds of work of the task's lag.
+const max_error = 40 * parts
+
 pub type Ledger {
   pub readonly owed: List<Int>,  // This is negative for a task that's ahead.
-  pub readonly remainder: Int,   // What didn't divide evenly, and is shared in the next round.
+  pub readonly remainder: Int,   // What hasn't been credited, and is shared in the next round.
+  errors: List<Int>,             // By how many parts each debt is above its task's lag.
 }
   claim @owed.sum() + @remainder == 0
+  claim @errors.size == @owed.size and every error in @errors { -max_error <= error <= max_error }
 
-pub fn Ledger.new(tasks: Count) -> Ledger { Ledger { owed: List.filled(tasks, 0), remainder: 0 } }
+pub fn Ledger.new(tasks: Count) -> Ledger {
+  Ledger { owed: List.filled(tasks, 0), remainder: 0, errors: List.filled(tasks, 0) }
+}
 
 pub fn Ledger.settle(edit self, ready: [Bool], readings: [Reading]) {
   require ready.size == @owed.size
   claim @is_settlement_of(old self, ready, readings)
 
-  pot = @remainder + readings.sum(reading => reading.progress)
-  ready_count = ready.count(is_ready => is_ready)
-  share = if ready_count == 0 { 0 } else { pot / ready_count }
-  @remainder = pot - share * ready_count
-  credit(edit @owed, ready, share)
+  progress = readings.sum(reading => reading.progress)
+  sharers = max(ready.count(is_ready => is_ready), 1)
+  pot = @remainder + progress
+  share = pot / sharers
+  excess = share * parts - progress * parts / sharers
+  @remainder = pot - credit(edit @owed, edit @errors, ready, share, excess)
   debit(edit @owed, readings)
 }
 
@@ -28,16 +39,33 @@ pub fn Ledger.common_debt(self, tasks: [Task]) -> Int {
   max(@owed[least], 0)
 }
 
-fn credit(edit owed: [Int], ready: [Bool], share: Int) {
-  require ready.size == owed.size
-  claim owed.sum() == old owed.sum() + share * ready.count(is_ready => is_ready)
+// Credits each ready task with `share`, which is `excess` parts more than it has earned, and
+// returns the total. The remainder in a share may come from other tasks' rounds, so those errors
+// needn't cancel out. One that grows too large is taken back.
+fn credit(edit owed: [Int], edit errors: [Int], ready: [Bool], share: Int, excess: Int) -> Int {
+  require ready.size == owed.size and errors.size == owed.size
+  proved require every error in errors { -max_error <= error <= max_error }
+  claim every error in errors { -max_error <= error <= max_error }
+  claim owed.sum() == old owed.sum() + result
   claim every task, now in owed {
-    now == (old owed)[task] + if ready[task] { share } else { 0 }
+    if ready[task] {
+      (now - (old owed)[task] - share) * parts == errors[task] - (old errors)[task] - excess
+    } else {
+      now == (old owed)[task] and errors[task] == (old errors)[task]
+    }
   }
 
-  for at, is_ready in ready {
-    if is_ready { owed[at] += share }
+  var total = 0
+  for task, is_ready in ready {
+    if not is_ready { continue }
+    error = errors[task] + excess
+    taken_back = if error.abs() > max_error { error / parts } else { 0 }
+    errors[task] = error - taken_back * parts
+    owed[task] += share - taken_back
+    total += share - taken_back
   }
+
+  total
 }
 
 fn debit(edit owed: [Int], readings: [Reading]) {
@@ -54,13 +82,20 @@ pub spec fn Ledger.is_settlement_of(
   readings: [Reading],
 ) -> Bool {
   @owed.size == before.owed.size and @owed.size == ready.size and every task, owed in @owed {
-    earned = if ready[task] { equal_share(before.remainder, ready, readings) } else { 0 }
-    owed == before.owed[task] + earned - made_by(task, readings)
+    earned = if ready[task] { equal_share(ready, readings) } else { 0 }
+    @lag(task) == before.lag(task) + earned - made_by(task, readings) * parts
+      and -max_error <= owed * parts - @lag(task) <= max_error
+      and (ready[task] or owed == before.owed[task] - made_by(task, readings))
   }
 }
 
-spec fn equal_share(carried: Int, ready: [Bool], readings: [Reading]) -> Int {
-  (carried + readings.sum(reading => reading.progress)) / max(ready.count(is_ready => is_ready), 1)
+// A task's lag and a round's equal share are in parts.
+spec fn Ledger.lag(self, task: Int) -> Int {
+  (@owed.get(task) else 0) * parts - (@errors.get(task) else 0)
+}
+
+spec fn equal_share(ready: [Bool], readings: [Reading]) -> Int {
+  readings.sum(reading => reading.progress) * parts / max(ready.count(is_ready => is_ready), 1)
 }
 
 pub spec fn made_by(task: Int, readings: [Reading]) -> Int {

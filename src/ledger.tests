@@ -21,3 +21,10 @@ test "rounding loses nothing" {
   for task in 0..3 { ledger.settle([true; 3], [made(u32(task), 1000)]) }
   expect ledger.owed == [0, 0, 0]
 }
+
+test "what didn't divide among many tasks isn't owed to one that comes after them" {
+  var ledger = Ledger(1002)
+  ledger.settle(List.filled_by(1002, task => task > 0), [made(1, 1000)])
+  ledger.settle(List.filled_by(1002, task => task == 0), [made(0, 1000)])
+  expect ledger.owed[0] == 0
+}
