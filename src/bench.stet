@@ -8,7 +8,7 @@ import ./rates { Rates, kind_count }
 // Debt acts as a price. A bad partner is passed over at first, but it's owed more in each round
 // that it waits, until no gain is worth keeping it out.
 pub fn bring_in_partners(edit plan: Plan, rates: Rates, tolerance: Rounds) {
-  claim plan.is_reseating_of(old plan)
+  claim plan.is_reseating_of(old plan) and plan.favors_no_more_than(old plan)
   claim plan == old plan or plan.total(rates) > (old plan).total(rates)
 
   var lines = Lines(plan)

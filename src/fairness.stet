@@ -18,7 +18,7 @@ pub fn line_up(
   take others: List<Seat>,
 ) -> Plan {
   proved require due.size <= 2 * cores and every seat in others { not seat.is_due }
-  claim result.cores == cores
+  claim result.cores == cores and every purpose in result.purposes { purpose is :throughput }
   claim every task: Task {
     seats_held(result.seats, task) == seats_held(old due, task) + seats_held(old others, task)
   }
@@ -53,7 +53,11 @@ pub fn line_up(
 // Gives each task that's far behind, starting with the furthest, the partner that slows it least.
 // The plan is fresh from `line_up`, so the partners come from the half that's owed less.
 pub fn give_gentle_partners(edit plan: Plan, rates: Rates, tolerance: Rounds) {
+  proved require every purpose in plan.purposes { purpose is :throughput }
   claim plan.is_reseating_of(old plan)
+  claim every core in 0..plan.cores {
+    not plan.is_favored(core) or plan.seats[core].owed > tolerance * full_speed
+  }
 
   var available = [0; kind_count]
   for seat in plan.seats[plan.cores..plan.threads()] { available[seat.kind] += 1 }

@@ -35,6 +35,8 @@ pub fn Ledger.settle(edit self, ready: [Bool], readings: [Reading]) {
 
 // How far behind all of these tasks are. That much can't be made up among them.
 pub fn Ledger.common_debt(self, tasks: [Task]) -> Int {
+  claim result >= 0 and (tasks.is_empty() or any task in tasks { @owed[task] <= result })
+
   least = tasks.min_by(task => @owed[task]) else return 0
   max(@owed[least], 0)
 }

@@ -9,7 +9,7 @@ import ./rates { Rates, kind_count, max_together }
 // group is tried, and the work for a core doesn't grow with the number of cores.
 pub fn swap_between_cores(edit plan: Plan, rates: Rates) {
   claim terminates
-  claim plan.is_reseating_of(old plan)
+  claim plan.is_reseating_of(old plan) and plan.favors_no_more_than(old plan)
   claim plan == old plan or plan.total(rates) > (old plan).total(rates)
 
   var unsettled = List.filled_by(plan.cores, core => core), settled = Settled(plan.cores)

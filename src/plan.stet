@@ -129,6 +129,17 @@ pub fn Plan.can_swap(self, thread: Size, other: Size) -> Bool {
     and other != thread
     and other != @sibling(thread)
     and (other < @threads() or not @seats[thread].is_due)
+    and not @is_favored(thread)
+    and not @is_favored(other)
+}
+
+// A core is marked for fairness for the sake of the task on its first thread, which stays there.
+pub fn Plan.is_favored(self, at: Size) -> Bool { at < @cores and @purposes[at] is :fairness }
+
+pub spec fn Plan.favors_no_more_than(self, before: Plan) -> Bool {
+  @cores == before.cores and every core in 0..@cores {
+    not @is_favored(core) or (before.is_favored(core) and @seats[core] == before.seats[core])
+  }
 }
 
 // Returns how much a swap would add to the estimated total.
@@ -145,7 +156,7 @@ inline fn Plan.gain_on(self, rates: Rates, thread: Size, newcomer: Kind) -> Int 
 pub fn Plan.swap_for_throughput(edit self, rates: Rates, thread: Size, other: Size) {
   proved require @can_swap(thread, other) and @gain(rates, thread, other) > 0
   claim @total(rates) > (old self).total(rates)
-  claim @is_reseating_of(old self)
+  claim @is_reseating_of(old self) and @favors_no_more_than(old self)
 
   spec before = self
   @seats.swap(thread, other)
@@ -164,7 +175,7 @@ pub fn Plan.is_reserved(self, at: Size) -> Bool {
 // This swap may lower the estimated total, so the core has to say what it's for.
 pub fn Plan.swap_onto_reserved(edit self, thread: Size, other: Size) {
   proved require @can_swap(thread, other) and @is_reserved(thread)
-  claim @is_reseating_of(old self)
+  claim @is_reseating_of(old self) and @favors_no_more_than(old self)
 
   @seats.swap(thread, other)
 }

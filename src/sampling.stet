@@ -6,7 +6,7 @@ import ./rates { Kind, Rates, kind_count, unmeasured }
 // Makes a swap that `stalest_swap` found, and marks the cores that it changes.
 pub fn take_sample(edit plan: Plan, thread: Size, other: Size) {
   proved require plan.can_swap(thread, other)
-  claim plan.is_reseating_of(old plan)
+  claim plan.is_reseating_of(old plan) and plan.favors_no_more_than(old plan)
 
   plan.reserve(thread, :sampling)
   if other < plan.threads() { plan.reserve(other, :sampling) }

@@ -1,5 +1,5 @@
 // The learning scheduler. All that it knows of the tasks comes from the readings that it's given.
-part splitting
+part favoring, splitting
 
 import ./bench
 import ./fairness
@@ -69,11 +69,7 @@ pub Scheduler is Policy {
     claim identical(@ledger, old @ledger)
 
     // Fairness costs throughput, so it's only for a task that has another to catch up with.
-    claim every pair in result.pairs {
-      pair.purpose is not :fairness
-        or @is_left_behind(pair.first, ready)
-        or @is_left_behind(pair.second, ready)
-    }
+    claim @marks_only_left_behind(result.pairs, ready)
 
     // Every round looks for both kinds of swap, and judges each by the learned table.
     claim matching.swap_between_cores called and bench.bring_in_partners called
@@ -88,17 +84,16 @@ pub Scheduler is Policy {
     }
 
     // The pairs that go out are the planned ones, apart from splits that --take-turns calls for.
-    claim any Plan.pairs returned planned {
-      if @settings.take_turns {
+    claim last Plan.pairs returned planned
+      and if @settings.take_turns {
         @are_kept_or_split(result.pairs, planned)
       } else {
         result.pairs == planned
       }
-    }
 
     line = @turns.line(ready)
     due_count = @turns.due_count(line)
-    var plan = @fair_plan(line, due_count)
+    var plan = @fair_plan(ready, line, due_count)
     spec fair = plan
     matching.swap_between_cores(edit plan, @rates)
     bench.bring_in_partners(edit plan, @rates, @settings.tolerance)
@@ -114,9 +109,11 @@ pub Scheduler is Policy {
 
     // The swaps compare plans' totals, and the claim compares the estimates of their pairs.
     proof total_is_estimate(fair, fair.pairs(), @kinds, @rates)
-    proof total_is_estimate(plan, plan.pairs(), @kinds, @rates)
 
     (pairs, is_waiting) = @carry_out(plan, line)
+    prove plan.favors_no_more_than(fair)
+    prove @favors_only_left_behind(plan, ready)
+    proof splits_keep_the_left_behind(self, plan, pairs, ready)
     @turns.advance(line, is_waiting)
     Choice { pairs, without_sample }
   }
@@ -141,16 +138,6 @@ pub Scheduler is Policy {
   }
 }
 
-// The thread's task is more than the tolerance behind both its equal share and another ready task.
-spec fn Scheduler.is_left_behind(self, thread: Task?, ready: [Bool]) -> Bool {
-  task = thread else return false
-  owed = @ledger.owed.get(task) else return false
-  limit = @settings.tolerance * full_speed
-  owed > limit and any other: Task {
-    is_ready(ready, other) and other < @ledger.owed.size and owed - @ledger.owed[other] > limit
-  }
-}
-
 fn Scheduler.swap_to_sample(self, plan: Plan, ready_count: Size) -> (Size, Size)? {
   claim if result is some((thread, other)) { plan.can_swap(thread, other) }
 
@@ -163,21 +150,30 @@ fn Scheduler.swap_to_sample(self, plan: Plan, ready_count: Size) -> (Size, Size)
 fn Scheduler.carry_out(self, plan: Plan, line: [Task]) -> (List<Pair>, List<Bool>) {
   proved require @turns.can_serve(line) and every task: Task { line.count_of(task) <= 1 }
   proved require seats_everyone(plan, line, @turns.due_count(line))
+    and have_kinds(plan.seats, @kinds)
   claim @turns.can_wait(line, result.1) and accounts_for(line, result.0, result.1)
-  claim result.0.size == plan.cores and result.1.size == @settings.tasks
-  claim any Plan.pairs returned planned {
-    planned == plan.pairs()
-      and (result.0 == planned
-        or (@settings.take_turns
-          and @are_kept_or_split(result.0, planned)
-          and estimate(result.0, @kinds, @rates) > estimate(planned, @kinds, @rates)))
-  }
+  claim @runs_plan(result.0, plan) and result.1.size == @settings.tasks
+  claim estimate(result.0, @kinds, @rates) >= plan.total(@rates)
+  claim result.0 == plan.pairs() or estimate(result.0, @kinds, @rates) > plan.total(@rates)
+  claim last Plan.pairs returned planned
+    and if @settings.take_turns {
+      @are_kept_or_split(result.0, planned)
+    } else {
+      result.0 == planned
+    }
 
   var pairs = plan.pairs(), is_waiting = plan.on_bench(@settings.tasks)
+  proof total_is_estimate(plan, pairs, @kinds, @rates)
   proof bench_has_the_rest(plan, line, @turns.due_count(line))
   proof turns.all_but_the_due_can_wait(@turns, line, is_waiting)
   if @settings.take_turns { @split_cores(line, edit pairs, edit is_waiting) }
   (pairs, is_waiting)
+}
+
+spec fn Scheduler.runs_plan(self, pairs: [Pair], plan: Plan) -> Bool {
+  pairs.size == plan.cores and every core, pair in pairs {
+    pair == plan.pair(core) or @is_split_of(pair, plan.pair(core))
+  }
 }
 
 // Each task of the line has a seat, and the seats of those that are due say so.
@@ -205,10 +201,12 @@ proof fn bench_has_the_rest(plan: Plan, line: [Task], due_count: Size) {
 }
 
 // The seating that the promise and the debts call for, before any thought of throughput.
-fn Scheduler.fair_plan(self, line: [Task], due_count: Size) -> Plan {
-  proved require due_count <= 2 * @turns.cores and every task: Task { line.count_of(task) <= 1 }
+fn Scheduler.fair_plan(self, ready: [Bool], line: [Task], due_count: Size) -> Plan {
+  proved require due_count <= 2 * @turns.cores
+  proved require every task: Task { line.count_of(task) == Int(is_ready(ready, task)) }
   claim result.cores == @turns.cores and seats_everyone(result, line, due_count)
   claim have_kinds(result.seats, @kinds)
+  claim @favors_only_left_behind(result, ready)
   claim fairness.give_gentle_partners(rates: @rates, tolerance: @settings.tolerance) called
 
   common_debt = @ledger.common_debt(line)
@@ -224,7 +222,10 @@ fn Scheduler.fair_plan(self, line: [Task], due_count: Size) -> Plan {
 fn Scheduler.seats_for(self, tasks: [Task], common_debt: Int, is_due: Bool) -> List<Seat> {
   claim result.size == tasks.size and have_kinds(result, @kinds)
   claim every seat in result {
-    seat.is_due == is_due and seat.task is some(task) and tasks.has(task)
+    seat.is_due == is_due
+      and seat.task is some(task)
+      and tasks.has(task)
+      and @ledger.owed.get(task) == seat.owed + common_debt
   }
 
   claim every task: Task { seats_held(result, task) == tasks.count_of(task) }
