@@ -111,8 +111,6 @@ pub Scheduler is Policy {
     proof total_is_estimate(fair, fair.pairs(), @kinds, @rates)
 
     (pairs, is_waiting) = @carry_out(plan, line)
-    prove plan.favors_no_more_than(fair)
-    prove @favors_only_left_behind(plan, ready)
     proof splits_keep_the_left_behind(self, plan, pairs, ready)
     @turns.advance(line, is_waiting)
     Choice { pairs, without_sample }

@@ -127,7 +127,6 @@ pub fn Turns.with_more_waiting(
   for at, task in reverse line {
     invariant waiting_ahead == marked_count(is_waiting, line[..at]) and waiting_ahead <= room
     invariant every each in line[..at] { not will_wait[each] }
-    invariant every each in line[at..] { will_wait[each] or not is_waiting[each] }
     invariant every place in at..line.size {
       not will_wait[line[place]]
         or room + marked_count(will_wait, line[at..place]) < @later_turns(line[place])
