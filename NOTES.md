@@ -1,13 +1,7 @@
 # Notes
 
 ## Open questions about the spec
-- **What should `--take-turns` do when a split would break the promise?** The ticket's three conditions
-  don't mention the promise, and two tasks on one core with `--promise 1` can't take turns at all.
-  Rule 2 wins, and that core stays shared for the round. The task that's owed less could sometimes run
-  alone in its place, which would do more work, but would put the other further behind. It matters
-  even under the default promise, when it has no turn to spare: README.md has an example.
-
-The owner has accepted the answers to all earlier questions. They're under "Settled by the owner".
+None. The owner's answers are under "Settled by the owner", and README.md gives the accepted limits.
 
 ## Rules that must always hold
 1. Pairing decisions use only how many tasks there are, which are ready, and the counters observed so
@@ -52,6 +46,8 @@ The owner has accepted the answers to all earlier questions. They're under "Sett
 - No gentle partner is fetched from the waiting tasks. The free threads go by debt, and partners come
   from the half of the running tasks that's owed less. On one core that leaves no choice, so two
   kmers can be paired "for fairness".
+- The promise wins over a split. That core stays shared for the round, and the task that's owed less
+  doesn't run alone in its place.
 - Progress is counted in thousandths of what the task would do in a round with a core to itself.
 - A very large pipeline has no time to meet. What README.md says of its speed is enough.
 
