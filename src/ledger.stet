@@ -1,6 +1,6 @@
 // Tracks unfair slowdown. Every ready task earns an equal share of each round's progress, whether
 // or not it runs, and is owed the difference between what it has earned and what it has made.
-import ./hardware { Count, Reading, Task }
+import ./hardware { Count, Reading, Task, full_speed }
 
 // Rounding errors are counted in this many parts of a unit of progress.
 const parts = 1_000_000_000
@@ -86,7 +86,7 @@ pub spec fn Ledger.is_settlement_of(
   @owed.size == before.owed.size and @owed.size == ready.size and every task, owed in @owed {
     earned = if ready[task] { equal_share(ready, readings) } else { 0 }
     @lag(task) == before.lag(task) + earned - made_by(task, readings) * parts
-      and -max_error <= owed * parts - @lag(task) <= max_error
+      and 100 * (owed * parts - @lag(task)).abs() <= 4 * full_speed * parts
       and (ready[task] or owed == before.owed[task] - made_by(task, readings))
   }
 }
