@@ -136,17 +136,22 @@ const readme: Str = embed "../README.md"
 test "the default run prints what the README shows" with scenarios {
   with_tool(() => {
     lines = run_command("").stdout.lines().map(line => "    {line}".trim_end() + "\n")
-    expect readme.contains("The first run prints:\n\n{lines.join("")}\nThe learned throughput")
+    expect readme.contains("The first run prints:\n\n{lines.join("")}\nA sample costs")
   })
 }
 
 test "the README's pipeline prints what it shows" with scenarios {
-  file = (try readme.cut_text("With this file:").1).cut_text("`--cores 2` prints:").0
+  (file, some(rest)) = (try readme.cut_text("cat > tmp/p.txt <<'END'\n").1).cut_text(
+    "END\ntmp/neighbors "
+  ) else {
+    panic("the README writes a pipeline, and then runs it")
+  }
+
   with_tool(() => {
-    write_file("p.txt", file)
-    output = run_command("--pipeline p.txt --cores 2").stdout
+    write_file("tmp/p.txt", file)
+    output = run_command(rest.cut('\n').0).stdout
     lines = output.lines().map(line => "    {line}".trim_end() + "\n")
-    expect readme.contains("`--cores 2` prints:\n\n{lines.join("")}\n###")
+    expect rest.contains("That prints:\n\n{lines.join("")}\n###")
   })
 }
 
