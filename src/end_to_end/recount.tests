@@ -1,0 +1,141 @@
+// Compares all that generated runs print with a slow recount, from the two models.
+import random
+import server/scenarios { run_command, write_file }
+import ../arbitrary { Arbitrary }
+import ../hardware { Rounds }
+import ../main { with_tool }
+import ../model
+import ../pipeline_model
+import ../scheduler { Settings }
+import ../turns
+import ../workload
+
+// What a run with --trace should print, with one space between words.
+fn expected_lines(settings: Settings, phase: Rounds, seed: Int, rounds: Size) -> List<Text> {
+  var learner = scheduler.Scheduler(settings)
+  var arbitrary = Arbitrary(settings.tasks, settings.cores, settings.promise, seed)
+  learned = model.play(edit learner, settings.tasks, phase, seed, rounds)
+  baseline = model.play(edit arbitrary, settings.tasks, phase, seed, rounds)
+
+  var lines = List<Text>()
+  for at, round in learned {
+    cores = round.choice.pairs.map(pair => model.trace_text(pair, workload.name_of))
+    lines.push("round {at + 1}: {cores.join(" | ")}")
+  }
+
+  lines.push("Pairs chosen in round {rounds}, with each task's kind and speed")
+  lines.push("core thread 0 thread 1 chosen for")
+  last = learned[rounds - 1]
+  for core, pair in last.choice.pairs {
+    threads = [pair.first, pair.second].map(thread => model.thread_text(thread, last.readings))
+    lines.push("{core} {threads.join(" ")} {pair.purpose.name}")
+  }
+
+  lines.append([
+    "",
+    "Learned speed of each row's kind beside each column's",
+    "(m is waiting for memory and v is vector arithmetic, each from 0 to 3)",
+  ])
+  lines.append(model.table_rows(learned, learner.rates))
+
+  (ours, theirs) = (model.progress(learned), model.progress(baseline))
+  gain = F64(100 * (ours - theirs)) / F64(theirs)
+  cost = F64(100 * learned.sum(round => round.sampling_cost)) / F64(ours)
+  samples = learned.sum(round => round.choice.pairs.count(pair => pair.purpose is :sampling))
+  lines.append([
+    "",
+    "Results over {rounds} rounds",
+    "(a task alone does 1 unit of work a round, and lag is work behind an equal share)",
+    "pairing throughput worst lag longest wait",
+    "learned {model.score_row(learned, ours)}",
+    "arbitrary {model.score_row(baseline, theirs)}",
+    "",
+    "Throughput: {if gain < 0.0 { "-" } else { "+" }}{gain.abs().to_fixed(1)}% against arbitrary pairing",
+    "Sampling: {samples} of {rounds * settings.cores} core-rounds, "
+      + "at a cost of {cost.to_fixed(2)}% of the throughput",
+    "Promise: every ready task runs within {settings.promise.with_noun("round")}",
+  ])
+  lines
+}
+
+test "every printed figure agrees with a plain recount of the run" (seed: u32) with scenarios {
+  set_time_limit(120s)
+  var rng = random.new(seed)
+  (tasks, cores) = (rng.between(1, 30), rng.between(1, 8))
+  (phase, rounds) = (rng.between(1, 8), rng.between(2, 40))
+  (resample, tolerance) = (rng.between(1, 20), rng.between(1, 3))
+  promise = turns.shortest_promise(tasks, cores) + rng.below(3)
+  (take_turns, flag) = each((false, ""), (true, "--take-turns"))
+  settings = Settings { tasks, cores, promise, resample, tolerance, take_turns }
+  with_tool(() => {
+    output = run_command(
+      "--tasks {tasks} --cores {cores} --promise {promise} --resample {resample} "
+        + "--tolerance {tolerance} --phase {phase} --seed {seed} --rounds {rounds} --trace {flag}"
+    ).stdout
+    expect output.lines().map(line => line.words().list().join(" "))
+      == expected_lines(settings, phase, seed, rounds)
+  })
+}
+
+// What a pipeline's run with --trace should print, with one space between words.
+fn expected_pipeline_lines(
+  settings: Settings,
+  sample: pipeline_model.Sample,
+  seed: Int,
+) -> List<Text> {
+  arbitrary = Arbitrary(settings.tasks, settings.cores, settings.promise, seed)
+  learned = pipeline_model.play(scheduler.Scheduler(settings), sample, settings.promise, seed)
+  baseline = pipeline_model.play(arbitrary, sample, settings.promise, seed)
+
+  var lines = List<Text>()
+  for at, round in learned {
+    cores = round.choice.pairs.map(pair => model.trace_text(pair, task => "t{task}"))
+    lines.push("round {at + 1}: {cores.join(" | ")}")
+  }
+
+  lines.push("When each task was ready and done, with its final lag and most frequent partner")
+  lines.push("task ready done lag partner done if arbitrary")
+  for task in 0..settings.tasks { lines.push(pipeline_model.task_row(task, learned, baseline)) }
+
+  work = 1000 * sample.tasks.sum(task => task.demands.size)
+  gain = F64(100 * (baseline.size - learned.size)) / F64(learned.size)
+  cost = F64(100 * learned.sum(round => round.sampling_cost)) / F64(work)
+  samples = learned.sum(round => round.choice.pairs.count(pair => pair.purpose is :sampling))
+  lines.append([
+    "",
+    "Critical path: {pipeline_model.critical_path(sample, learned)}",
+    "",
+    "Results",
+    "(a task alone does 1 unit of work a round, and lag is work behind an equal share)",
+    "pairing rounds throughput worst lag longest wait",
+    "learned {learned.size} {model.score_row(learned, work)}",
+    "arbitrary {baseline.size} {model.score_row(baseline, work)}",
+    "",
+    "Throughput: {if gain < 0.0 { "-" } else { "+" }}{gain.abs().to_fixed(1)}% against arbitrary pairing",
+    "Sampling: {samples} of {learned.size * settings.cores} core-rounds, "
+      + "at a cost of {cost.to_fixed(2)}% of the throughput",
+    "Promise: every ready task runs within {settings.promise.with_noun("round")}",
+  ])
+  lines
+}
+
+test "a pipeline keeps the rules on both sides, and prints what a recount gives" (seed: u32)
+    with scenarios {
+  set_time_limit(120s)
+  var rng = random.new(seed)
+  sample = pipeline_model.draw(edit rng)
+  (tasks, cores) = (sample.tasks.size, rng.between(1, 3))
+  (resample, tolerance) = (rng.between(1, 10), rng.between(1, 2))
+  promise = turns.shortest_promise(tasks, cores) + [0, 1, 1000][rng.below(3)]
+  (take_turns, flag) = each((false, ""), (true, "--take-turns"))
+  settings = Settings { tasks, cores, promise, resample, tolerance, take_turns }
+  with_tool(() => {
+    write_file("p.txt", sample.file)
+    output = run_command(
+      "--pipeline p.txt --cores {cores} --promise {promise} --resample {resample} "
+        + "--tolerance {tolerance} --seed {seed} --trace {flag}"
+    ).stdout
+    expect output.lines().map(line => line.words().list().join(" "))
+      == expected_pipeline_lines(settings, sample, seed)
+  })
+}
