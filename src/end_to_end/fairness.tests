@@ -1,9 +1,9 @@
 // When a task is favored, and when it isn't.
 import server/scenarios { run_command, write_file }
-import ../main { expect_report, with_tool }
+import ../main { expect_mix_report, expect_pipeline_report, with_tool }
 
 test "tasks that are left equally far behind share a core" with scenarios {
-  expect_report(
+  expect_pipeline_report(
     "--cores 1 --promise 2 --tolerance 1 --seed 4 --trace",
     """
       task a write_codes:8
@@ -68,7 +68,7 @@ test "tasks that are left equally far behind share a core" with scenarios {
 }
 
 test "the tolerance counts from the ready task that's least behind" with scenarios {
-  expect_report(
+  expect_pipeline_report(
     "--cores 2 --tolerance 1 --seed 5 --trace",
     """
       task call1 find_matches:10 run_network:12
@@ -132,7 +132,7 @@ test "the tolerance counts from the ready task that's least behind" with scenari
 }
 
 test "a debt counts in full again when a task arrives that's owed nothing" with scenarios {
-  expect_report(
+  expect_pipeline_report(
     "--cores 2 --promise 2 --tolerance 1 --seed 7 --trace",
     """
       task a write_codes:5
@@ -201,4 +201,36 @@ test "good partners aren't kept apart once the task that got ahead has ended" wi
     learned = lines.filter(line => line.starts_with("learned"))[0].words().list()
     expect learned[1].to_int() is some(rounds) and 4220 <= rounds <= 4260
   })
+}
+
+// Near ties between debts decide who runs, so this report depends on the ledger's exact rounding.
+test "debts are the same to the thousandth through a long run" with scenarios {
+  expect_mix_report(
+    "--tasks 4 --cores 1 --phase 2 --rounds 100000",
+    """
+      Pairs chosen in round 100000, with each task's kind and speed
+      core  thread 0             thread 1               chosen for
+         0  align-1   m3v0  56%  variants-3  m2v0  58%  throughput
+
+      Learned speed of each row's kind beside each column's
+      (m is waiting for memory and v is vector arithmetic, each from 0 to 3)
+            m0v1  m0v2  m0v3  m1v0  m2v0  m3v0
+      m0v1     -   63%   58%   64%   70%   71%
+      m0v2   62%     -   50%   71%   77%   75%
+      m0v3   57%   48%   48%   72%   77%   81%
+      m1v0   64%   72%   73%     -   64%   64%
+      m2v0   70%   76%   76%   62%   60%   56%
+      m3v0   70%   73%   80%   65%   55%   49%
+
+      Results over 100,000 rounds
+      (a task alone does 1 unit of work a round, and lag is work behind an equal share)
+      pairing    throughput  worst lag  longest wait
+      learned          1.38        1.7             3
+      arbitrary        1.32      910.6             2
+
+      Throughput: +4.3% against arbitrary pairing
+      Sampling: 313 of 100000 core-rounds, at a cost of 0.01% of the throughput
+      Promise: every ready task runs within 4 rounds
+      """,
+  )
 }

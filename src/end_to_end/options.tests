@@ -66,6 +66,7 @@ test "a bad pipeline, or an option that doesn't go with it, is refused" with sce
     ("p.txt --tasks 14", "task a run_network:2", "--tasks"),
     ("p.txt --phase 40", "task a run_network:2", "--phase"),
     ("p.txt --trace", "# Nothing yet.", "no tasks"),
+    ("p.txt", "# Nothing yet.\nphase unzip 80 5 30 20\n", "no tasks"),
     ("missing.txt", "task a run_network:2", "no such file"),
   )
 

@@ -1,9 +1,9 @@
 // How a pipeline's file is read, when its tasks run, and its critical path.
 import server/scenarios
-import ../main { expect_report }
+import ../main { expect_pipeline_report }
 
 test "a lone carriage return ends a line, and its comment" with scenarios {
-  expect_report(
+  expect_pipeline_report(
     "--cores 2",
     "task a run_network:3 # first\rtask b merge_blocks:3\r\rtask c write_codes:2 after a b\r",
     """
@@ -29,7 +29,7 @@ test "a lone carriage return ends a line, and its comment" with scenarios {
 }
 
 test "a pipeline's tasks wait for their rounds and for each other" with scenarios {
-  expect_report(
+  expect_pipeline_report(
     "--cores 1 --trace",
     """
       # The second batch comes late.
@@ -70,7 +70,7 @@ test "a pipeline's tasks wait for their rounds and for each other" with scenario
 }
 
 test "a task's last round counts in full, and it keeps its final lag" with scenarios {
-  expect_report(
+  expect_pipeline_report(
     "--cores 1 --promise 2",
     """
       phase fill_cache 10 0 20 100
@@ -101,7 +101,7 @@ test "a task's last round counts in full, and it keeps its final lag" with scena
 }
 
 test "progress carries over between the phases of tasks that share a core" with scenarios {
-  expect_report(
+  expect_pipeline_report(
     "--cores 1 --promise 1 --seed 7",
     """
       task graph build_graph:1 build_graph:1 build_graph:1
@@ -129,7 +129,7 @@ test "progress carries over between the phases of tasks that share a core" with 
 }
 
 test "the critical path takes the first of two tasks that tie" with scenarios {
-  expect_report(
+  expect_pipeline_report(
     "--cores 2",
     """
       phase unzip 80 5 30 20
@@ -160,6 +160,40 @@ test "the critical path takes the first of two tasks that tie" with scenarios {
 
       Throughput: +0.0% against arbitrary pairing
       Sampling: 0 of 2126 core-rounds, at a cost of 0.00% of the throughput
+      Promise: every ready task runs within 4 rounds
+      """,
+  )
+}
+
+test "a file can have a byte-order mark, leading zeros, form feeds and keywords as names"
+    with scenarios {
+  expect_pipeline_report(
+    "--cores 1 --trace",
+    "\u{feff}phase at 080 5 30 20\ntask at at:002#no space\ntask At\u{c}at:3\n"
+      + "task after at:1 at 02 after at at At\n",
+    """
+      round 1: at + At
+      round 2: at + At
+      round 3: at + At
+      round 4: at + At
+      round 5: At + (idle)
+      round 6: after + (idle)
+      When each task was ready and done, with its final lag and most frequent partner
+      task   ready  done  lag  partner  done if arbitrary
+      at         1     4  0.0  At                       4
+      At         1     5  0.0  at                       5
+      after      6     6  0.0  (none)                   6
+
+      Critical path: At > after
+
+      Results
+      (a task alone does 1 unit of work a round, and lag is work behind an equal share)
+      pairing    rounds  throughput  worst lag  longest wait
+      learned         6        1.00        0.0             0
+      arbitrary       6        1.00        0.0             0
+
+      Throughput: +0.0% against arbitrary pairing
+      Sampling: 0 of 6 core-rounds, at a cost of 0.00% of the throughput
       Promise: every ready task runs within 4 rounds
       """,
   )

@@ -1,9 +1,9 @@
 // Which rounds take a sample, and what that costs.
 import server/scenarios { run_command, write_file }
-import ../main { expect_report, with_tool }
+import ../main { expect_pipeline_report, with_tool }
 
 test "a sample costs the split that it prevents" with scenarios {
-  expect_report(
+  expect_pipeline_report(
     "--cores 1 --promise 20 --resample 3 --take-turns --trace",
     """
       task a count_kmers:3
@@ -47,7 +47,7 @@ test "a sample costs the split that it prevents" with scenarios {
 }
 
 test "a sample costs no split that the promise would have held back" with scenarios {
-  expect_report(
+  expect_pipeline_report(
     "--cores 1 --promise 3 --resample 3 --take-turns --trace",
     """
       task a count_kmers:3
@@ -113,4 +113,49 @@ test "frequent samples among tasks that take turns are costly" with scenarios {
     cost = (output.cut_text("at a cost of ").1 else "").cut('%').0
     expect cost.to_float() is some(percent) and 11.5 < percent < 12.5
   })
+}
+
+test "a sample that's the better pair has a negative cost" with scenarios {
+  expect_pipeline_report(
+    "--cores 1 --trace",
+    """
+      task a score_alleles:6
+      task b merge_blocks:8
+      task c sort_block:6
+      """,
+    """
+      round 1: a + b
+      round 2: b + a
+      round 3: a + b
+      round 4: c + b
+      round 5: c + a [sampling]
+      round 6: c + a
+      round 7: c + a
+      round 8: c + b
+      round 9: a + b
+      round 10: c + b
+      round 11: c + a
+      round 12: c + b
+      round 13: c + b
+      round 14: b + (idle)
+      round 15: b + (idle)
+      When each task was ready and done, with its final lag and most frequent partner
+      task  ready  done   lag  partner  done if arbitrary
+      a         1    11  -0.7  b                       12
+      b         1    15   0.3  c                       15
+      c         1    13   0.4  b                       13
+
+      Critical path: b
+
+      Results
+      (a task alone does 1 unit of work a round, and lag is work behind an equal share)
+      pairing    rounds  throughput  worst lag  longest wait
+      learned        15        1.33        1.5             3
+      arbitrary      15        1.33        0.6             1
+
+      Throughput: +0.0% against arbitrary pairing
+      Sampling: 1 of 15 core-rounds, at a cost of -1.13% of the throughput
+      Promise: every ready task runs within 4 rounds
+      """,
+  )
 }

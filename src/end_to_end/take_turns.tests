@@ -1,9 +1,9 @@
 // When --take-turns splits a core, and when it doesn't.
-import server/scenarios { CommandResult, run_command, write_file }
-import ../main { expect_report, with_tool }
+import server/scenarios { run_command, write_file }
+import ../main { expect_mix_report, expect_pipeline_report, with_tool }
 
 test "bad neighbors take turns once they have met" with scenarios {
-  expect_report(
+  expect_pipeline_report(
     "--cores 1 --take-turns --trace",
     """
       task a count_kmers:3
@@ -38,7 +38,7 @@ test "bad neighbors take turns once they have met" with scenarios {
 }
 
 test "taking turns does long work at nearly full speed" with scenarios {
-  expect_report(
+  expect_pipeline_report(
     "--cores 1 --promise 20 --take-turns",
     """
       task a count_kmers:1000
@@ -66,7 +66,7 @@ test "taking turns does long work at nearly full speed" with scenarios {
 }
 
 test "each core takes its own turns" with scenarios {
-  expect_report(
+  expect_pipeline_report(
     "--cores 2 --promise 20 --take-turns --trace",
     """
       task qc1 count_kmers:3
@@ -109,7 +109,7 @@ test "each core takes its own turns" with scenarios {
 }
 
 test "a stale pairing runs together again, and isn't a sample" with scenarios {
-  expect_report(
+  expect_pipeline_report(
     "--cores 1 --resample 2 --seed 12 --promise 20 --take-turns --trace",
     """
       task a count_kmers:5
@@ -149,7 +149,7 @@ test "a stale pairing runs together again, and isn't a sample" with scenarios {
 }
 
 test "tasks share again when a new phase makes them good neighbors" with scenarios {
-  expect_report(
+  expect_pipeline_report(
     "--cores 1 --promise 20 --take-turns --trace",
     """
       task qc count_kmers:2 run_network:7
@@ -192,7 +192,7 @@ test "tasks share again when a new phase makes them good neighbors" with scenari
 }
 
 test "without --take-turns, bad neighbors share" with scenarios {
-  expect_report(
+  expect_pipeline_report(
     "--cores 1",
     """
       task a count_kmers:3
@@ -220,31 +220,30 @@ test "without --take-turns, bad neighbors share" with scenarios {
 }
 
 test "good neighbors in the built-in mix don't take turns" with scenarios {
-  report = """
-    Pairs chosen in round 5, with each task's kind and speed
-    core  thread 0               thread 1             chosen for
-       0  basecall-0  m0v1  59%  align-1   m0v3  58%  throughput
-
-    Learned speed of each row's kind beside each column's
-    (m is waiting for memory and v is vector arithmetic, each from 0 to 3)
-          m0v1  m0v3
-    m0v1     -   58%
-    m0v3   60%     -
-
-    Results over 5 rounds
-    (a task alone does 1 unit of work a round, and lag is work behind an equal share)
-    pairing    throughput  worst lag  longest wait
-    learned          1.19        0.0             0
-    arbitrary        1.19        0.0             0
-
-    Throughput: +0.0% against arbitrary pairing
-    Sampling: 0 of 5 core-rounds, at a cost of 0.00% of the throughput
-    Promise: every ready task runs within 2 rounds
+  expect_mix_report(
+    "--tasks 2 --cores 1 --rounds 5 --take-turns",
     """
-  with_tool(() => {
-    expect run_command("--tasks 2 --cores 1 --rounds 5 --take-turns")
-      == CommandResult { stdout: "{report}\n" }
-  })
+      Pairs chosen in round 5, with each task's kind and speed
+      core  thread 0               thread 1             chosen for
+         0  basecall-0  m0v1  59%  align-1   m0v3  58%  throughput
+
+      Learned speed of each row's kind beside each column's
+      (m is waiting for memory and v is vector arithmetic, each from 0 to 3)
+            m0v1  m0v3
+      m0v1     -   58%
+      m0v3   60%     -
+
+      Results over 5 rounds
+      (a task alone does 1 unit of work a round, and lag is work behind an equal share)
+      pairing    throughput  worst lag  longest wait
+      learned          1.19        0.0             0
+      arbitrary        1.19        0.0             0
+
+      Throughput: +0.0% against arbitrary pairing
+      Sampling: 0 of 5 core-rounds, at a cost of 0.00% of the throughput
+      Promise: every ready task runs within 2 rounds
+      """,
+  )
 }
 
 test "a promise that leaves no round to wait in keeps bad neighbors together" with scenarios {
@@ -254,4 +253,52 @@ test "a promise that leaves no round to wait in keeps bad neighbors together" wi
     shared = run_command(command)
     expect shared.exit_code == 0 and run_command("{command} --take-turns") == shared
   })
+}
+
+test "a run of the built-in mix has samples, splits and a fairness mark together" with scenarios {
+  expect_mix_report(
+    "--tasks 7 --cores 2 --rounds 14 --phase 3 --tolerance 1 --promise 3 --seed 29 --take-turns --trace",
+    """
+      round 1: basecall-0 + variants-3 | align-1 + sort-2
+      round 2: sort-2 + basecall-0 [sampling] | index-5 + kmers-6
+      round 3: compress-4 + index-5 [sampling] | kmers-6 + variants-3 [sampling]
+      round 4: compress-4 + align-1 [sampling] | index-5 + kmers-6 [sampling]
+      round 5: variants-3 + basecall-0 [sampling] | kmers-6 + sort-2 [sampling]
+      round 6: variants-3 + compress-4 [sampling] | align-1 + index-5 [sampling]
+      round 7: kmers-6 + compress-4 [sampling] | basecall-0 + align-1
+      round 8: basecall-0 + kmers-6 [sampling] | sort-2 + compress-4
+      round 9: sort-2 + kmers-6 [sampling] | align-1 + variants-3
+      round 10: basecall-0 + variants-3 [sampling] | sort-2 + compress-4
+      round 11: variants-3 + compress-4 [sampling] | index-5 + (idle)
+      round 12: align-1 + (idle) [fairness] | kmers-6 + variants-3 [sampling]
+      round 13: sort-2 + basecall-0 | kmers-6 + (idle)
+      round 14: align-1 + compress-4 | index-5 + basecall-0 [sampling]
+      Pairs chosen in round 14, with each task's kind and speed
+      core  thread 0             thread 1               chosen for
+         0  align-1   m3v0  86%  compress-4  m0v0  82%  throughput
+         1  index-5   m3v0  74%  basecall-0  m0v1  73%  sampling
+
+      Learned speed of each row's kind beside each column's
+      (m is waiting for memory and v is vector arithmetic, each from 0 to 3)
+            m0v0  m0v1  m0v3  m1v0  m2v0  m2v2  m3v0  m3v1
+      m0v0     -     -   72%     -   81%     -   77%   60%
+      m0v1     -     -   58%   68%     -     -   73%     -
+      m0v3   69%   58%   46%   68%   88%   51%   78%   54%
+      m1v0     -   65%   67%     -     -     -     -     -
+      m2v0   80%     -   85%     -     -     -   54%   43%
+      m2v2     -     -   51%     -     -     -   51%     -
+      m3v0   80%   74%   80%     -   54%   53%   49%   47%
+      m3v1   58%     -   52%     -   39%     -   46%     -
+
+      Results over 14 rounds
+      (a task alone does 1 unit of work a round, and lag is work behind an equal share)
+      pairing    throughput  worst lag  longest wait
+      learned          2.51        1.0             2
+      arbitrary        2.47        1.0             2
+
+      Throughput: +1.5% against arbitrary pairing
+      Sampling: 16 of 28 core-rounds, at a cost of 7.69% of the throughput
+      Promise: every ready task runs within 3 rounds
+      """,
+  )
 }
