@@ -33,29 +33,50 @@ pub fn progress(run: [Played]) -> Int {
   run.sum(round => round.readings.sum(reading => reading.progress))
 }
 
+// A task's lag after each round, in units of work.
+pub fn lags(run: [Played], task: Int) -> List<F64> {
+  var lag = 0.0
+  run.map(round => {
+    if round.ready[task] {
+      lag += F64(progress([round])) / F64(round.ready.count(is_ready => is_ready))
+    }
+
+    lag -= F64(round.readings.sum(reading => if reading.task == task {
+      reading.progress
+    } else {
+      0
+    }))
+
+    lag / 1000.0
+  })
+}
+
 // The throughput, the worst lag and the longest wait.
 pub fn score_row(run: [Played], work: Int) -> Text {
   var worst_lag = 0.0, longest_wait = 0
   for task in 0..run[0].ready.size {
-    var lag = 0.0, wait = 0
-    for round in run {
-      own = round.readings.filter(reading => reading.task == task)
-      if round.ready[task] {
-        lag += F64(progress([round])) / F64(round.ready.count(is_ready => is_ready))
-      }
+    for lag in lags(run, task) { worst_lag = max(worst_lag, lag) }
 
-      lag -= F64(own.sum(reading => reading.progress))
-      wait = if round.ready[task] and own.is_empty() { wait + 1 } else { 0 }
-      worst_lag = max(worst_lag, lag)
+    var wait = 0
+    for round in run {
+      has_run = round.readings.any(reading => reading.task == task)
+      wait = if round.ready[task] and not has_run { wait + 1 } else { 0 }
       longest_wait = max(longest_wait, wait)
     }
   }
 
   throughput = F64(work) / F64(1000 * run.size)
-  "{throughput.to_fixed(2)} {(worst_lag / 1000.0).to_fixed(1)} {longest_wait}"
+  "{throughput.to_fixed(2)} {worst_lag.to_fixed(1)} {longest_wait}"
 }
 
-pub fn trace_text(pair: Pair, name_of: fn(Task) -> Text) -> Text {
+pub fn trace_lines(run: [Played], name_of: fn(Task) -> Text) -> List<Text> {
+  List.filled_by(run.size, at => {
+    cores = run[at].choice.pairs.map(pair => trace_text(pair, name_of))
+    "round {at + 1}: {cores.join(" | ")}"
+  })
+}
+
+fn trace_text(pair: Pair, name_of: fn(Task) -> Text) -> Text {
   names = [pair.first, pair.second].map(thread => thread.map(name_of) else "(idle)")
   names.join(" + ") + match pair.purpose {
     :throughput => ""

@@ -95,20 +95,15 @@ fn done_round(run: [Played], task: Int) -> Int {
 }
 
 pub fn task_row(task: Int, learned: [Played], baseline: [Played]) -> Text {
-  var lag = 0.0, shared = List.filled(learned[0].ready.size, 0)
+  var shared = List.filled(learned[0].ready.size, 0)
   for round in learned {
-    if round.ready[task] {
-      lag += F64(model.progress([round])) / F64(round.ready.count(is_ready => is_ready))
-    }
-
     own = round.readings.first_where(reading => reading.task == task) else continue
-    lag -= F64(own.progress)
     if own.partner is some(partner) { shared[partner] += 1 }
   }
 
   most = shared.max() else 0
   partner = shared.find_where(rounds => rounds == most and most > 0).map(at => "t{at}")
-  lag_text = (lag / 1000.0).to_fixed(1).replace("-0.0", "0.0")
+  lag_text = model.lags(learned, task)[learned.size - 1].to_fixed(1).replace("-0.0", "0.0")
   "t{task} {ready_round(learned, task)} {done_round(learned, task)} {lag_text} "
     + "{partner else "(none)"} {done_round(baseline, task)}"
 }

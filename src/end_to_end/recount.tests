@@ -4,25 +4,36 @@ import server/scenarios { run_command, write_file }
 import ../arbitrary { Arbitrary }
 import ../hardware { Rounds }
 import ../main { with_tool }
-import ../model
+import ../model { Played }
 import ../pipeline_model
 import ../scheduler { Settings }
 import ../turns
 import ../workload
 
-// What a run with --trace should print, with one space between words.
-fn expected_lines(settings: Settings, phase: Rounds, seed: Int, rounds: Size) -> List<Text> {
+const legend = "(a task alone does 1 unit of work a round, and lag is work behind an equal share)"
+
+// How both kinds of report end. `work` is the learned side's, and `gain` is a percentage.
+fn closing_lines(settings: Settings, learned: [Played], work: Int, gain: F64) -> List<Text> {
+  sign = if gain < 0.0 { "-" } else { "+" }
+  cost = F64(100 * learned.sum(round => round.sampling_cost)) / F64(work)
+  samples = learned.sum(round => round.choice.pairs.count(pair => pair.purpose is :sampling))
+  [
+    "",
+    "Throughput: {sign}{gain.abs().to_fixed(1)}% against arbitrary pairing",
+    "Sampling: {samples} of {learned.size * settings.cores} core-rounds, "
+      + "at a cost of {cost.to_fixed(2)}% of the throughput",
+    "Promise: every ready task runs within {settings.promise.with_noun("round")}",
+  ]
+}
+
+// What a run of the built-in mix with --trace should print, with one space between words.
+fn expected_mix_lines(settings: Settings, phase: Rounds, seed: Int, rounds: Size) -> List<Text> {
   var learner = scheduler.Scheduler(settings)
   var arbitrary = Arbitrary(settings.tasks, settings.cores, settings.promise, seed)
   learned = model.play(edit learner, settings.tasks, phase, seed, rounds)
   baseline = model.play(edit arbitrary, settings.tasks, phase, seed, rounds)
 
-  var lines = List<Text>()
-  for at, round in learned {
-    cores = round.choice.pairs.map(pair => model.trace_text(pair, workload.name_of))
-    lines.push("round {at + 1}: {cores.join(" | ")}")
-  }
-
+  var lines = model.trace_lines(learned, workload.name_of)
   lines.push("Pairs chosen in round {rounds}, with each task's kind and speed")
   lines.push("core thread 0 thread 1 chosen for")
   last = learned[rounds - 1]
@@ -39,23 +50,17 @@ fn expected_lines(settings: Settings, phase: Rounds, seed: Int, rounds: Size) ->
   lines.append(model.table_rows(learned, learner.rates))
 
   (ours, theirs) = (model.progress(learned), model.progress(baseline))
-  gain = F64(100 * (ours - theirs)) / F64(theirs)
-  cost = F64(100 * learned.sum(round => round.sampling_cost)) / F64(ours)
-  samples = learned.sum(round => round.choice.pairs.count(pair => pair.purpose is :sampling))
   lines.append([
     "",
     "Results over {rounds} rounds",
-    "(a task alone does 1 unit of work a round, and lag is work behind an equal share)",
+    legend,
     "pairing throughput worst lag longest wait",
     "learned {model.score_row(learned, ours)}",
     "arbitrary {model.score_row(baseline, theirs)}",
-    "",
-    "Throughput: {if gain < 0.0 { "-" } else { "+" }}{gain.abs().to_fixed(1)}% against arbitrary pairing",
-    "Sampling: {samples} of {rounds * settings.cores} core-rounds, "
-      + "at a cost of {cost.to_fixed(2)}% of the throughput",
-    "Promise: every ready task runs within {settings.promise.with_noun("round")}",
   ])
-  lines
+
+  gain = F64(100 * (ours - theirs)) / F64(theirs)
+  lines + closing_lines(settings, learned, ours, gain)
 }
 
 test "every printed figure agrees with a plain recount of the run" (seed: u32) with scenarios {
@@ -73,7 +78,7 @@ test "every printed figure agrees with a plain recount of the run" (seed: u32) w
         + "--tolerance {tolerance} --phase {phase} --seed {seed} --rounds {rounds} --trace {flag}"
     ).stdout
     expect output.lines().map(line => line.words().list().join(" "))
-      == expected_lines(settings, phase, seed, rounds)
+      == expected_mix_lines(settings, phase, seed, rounds)
   })
 }
 
@@ -87,36 +92,25 @@ fn expected_pipeline_lines(
   learned = pipeline_model.play(scheduler.Scheduler(settings), sample, settings.promise, seed)
   baseline = pipeline_model.play(arbitrary, sample, settings.promise, seed)
 
-  var lines = List<Text>()
-  for at, round in learned {
-    cores = round.choice.pairs.map(pair => model.trace_text(pair, task => "t{task}"))
-    lines.push("round {at + 1}: {cores.join(" | ")}")
-  }
-
+  var lines = model.trace_lines(learned, task => "t{task}")
   lines.push("When each task was ready and done, with its final lag and most frequent partner")
   lines.push("task ready done lag partner done if arbitrary")
   for task in 0..settings.tasks { lines.push(pipeline_model.task_row(task, learned, baseline)) }
 
   work = 1000 * sample.tasks.sum(task => task.demands.size)
-  gain = F64(100 * (baseline.size - learned.size)) / F64(learned.size)
-  cost = F64(100 * learned.sum(round => round.sampling_cost)) / F64(work)
-  samples = learned.sum(round => round.choice.pairs.count(pair => pair.purpose is :sampling))
   lines.append([
     "",
     "Critical path: {pipeline_model.critical_path(sample, learned)}",
     "",
     "Results",
-    "(a task alone does 1 unit of work a round, and lag is work behind an equal share)",
+    legend,
     "pairing rounds throughput worst lag longest wait",
     "learned {learned.size} {model.score_row(learned, work)}",
     "arbitrary {baseline.size} {model.score_row(baseline, work)}",
-    "",
-    "Throughput: {if gain < 0.0 { "-" } else { "+" }}{gain.abs().to_fixed(1)}% against arbitrary pairing",
-    "Sampling: {samples} of {learned.size * settings.cores} core-rounds, "
-      + "at a cost of {cost.to_fixed(2)}% of the throughput",
-    "Promise: every ready task runs within {settings.promise.with_noun("round")}",
   ])
-  lines
+
+  gain = F64(100 * (baseline.size - learned.size)) / F64(learned.size)
+  lines + closing_lines(settings, learned, work, gain)
 }
 
 test "a pipeline keeps the rules on both sides, and prints what a recount gives" (seed: u32)
