@@ -1,12 +1,9 @@
 import sim
 import tasks as task_runner
+import ./fixtures { made }
 
 fn start(lines: Str) -> Execution {
   Execution(Frozen.of(pipeline.parse("phase p 1 2 3 4\nphase q 5 6 7 8\n{lines}")))
-}
-
-fn made(task: Task, progress: Progress) -> Reading {
-  Reading { task, partner: none, progress, memory: 0, vector: 0 }
 }
 
 test "spare progress carries into the next phase" {

@@ -1,12 +1,29 @@
-// Tables and plans for the tests of several modules.
+// Readings, tables and plans for the tests of several modules.
 import random
-import ./hardware { Count }
+import ./hardware { Count, Pair, Progress, Reading, Task }
 import ./plan { Plan, Seat, empty_seat }
 import ./rates { Kind, Rates, unmeasured }
 
 pub const calculating: Kind = 3
 pub const waiting: Kind = 12
 pub const bully: Kind = 13
+
+// A reading in which only the task and its progress matter.
+pub fn made(task: Task, progress: Progress) -> Reading {
+  Reading { task, partner: none, progress, memory: 0, vector: 0 }
+}
+
+// Makes up a reading for each task in these pairs. `read_counters` is given the task and its
+// partner.
+pub fn readings_for(pairs: [Pair], read_counters: fn(Task, Task?) -> Reading) -> List<Reading> {
+  var readings = List<Reading>()
+  for pair in pairs {
+    if pair.first is some(task) { readings.push(read_counters(task, pair.second)) }
+    if pair.second is some(task) { readings.push(read_counters(task, pair.first)) }
+  }
+
+  readings
+}
 
 // Opposites go well together, and the bully goes well with nobody.
 pub fn known_rates() -> Rates {

@@ -1,6 +1,4 @@
-fn made(task: u32, progress: hardware.Progress) -> Reading {
-  Reading { task, partner: none, progress, memory: 0, vector: 0 }
-}
+import ./fixtures { made }
 
 test "a slowed or waiting task is owed, and a blocked one isn't" {
   var ledger = Ledger(4)

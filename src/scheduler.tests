@@ -1,6 +1,6 @@
 import random
 import ./arbitrary { Arbitrary }
-import ./fixtures { calculating, fewest_to_run, known_rates, waiting }
+import ./fixtures { calculating, fewest_to_run, known_rates, readings_for, waiting }
 import ./hardware { Pair }
 import ./machine
 import ./trial { Score, Trial }
@@ -21,17 +21,11 @@ fn settings_of_size(edit rng: random.Rng, tasks: Count, cores: Count) -> Setting
 
 // Makes up counters for these pairs. Task 0 ruins every partner, and is never owed anything.
 fn hostile_readings(edit rng: random.Rng, pairs: [Pair]) -> List<Reading> {
-  var readings = List<Reading>()
-  for pair in pairs {
-    for (own, partner) in [(pair.first, pair.second), (pair.second, pair.first)] {
-      task = own else continue
-      progress = if task == 0 { 1000 } else if partner == 0 { 0 } else { rng.below(1001) }
-      memory = if task == 0 { 100 } else { rng.below(70) }
-      readings.push(Reading { task, partner, progress, memory, vector: rng.below(50) })
-    }
-  }
-
-  readings
+  readings_for(pairs, (task, partner) => {
+    progress = if task == 0 { 1000 } else if partner == 0 { 0 } else { rng.below(1001) }
+    memory = if task == 0 { 100 } else { rng.below(70) }
+    Reading { task, partner, progress, memory, vector: rng.below(50) }
+  })
 }
 
 fn expect_turns_kept(edit rng: random.Rng, settings: Settings) {

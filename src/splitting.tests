@@ -1,5 +1,5 @@
 import random
-import ./fixtures { bully, fewest_to_run, waiting }
+import ./fixtures { bully, fewest_to_run, made, readings_for, waiting }
 import ./hardware { Pair, Purpose, Reading, Task }
 import ./machine { Machine }
 import ./pipeline
@@ -46,26 +46,17 @@ test "a core that's marked for fairness is split and keeps its mark, but a sampl
 
 test "the task that's owed more keeps its own thread" {
   var scheduler = after_meeting(300, 300)
-  scheduler.ledger.settle([true; 2], [
-    Reading { task: 0, partner: none, progress: 2, memory: 0, vector: 0 },
-  ])
-
+  scheduler.ledger.settle([true; 2], [made(0, 2)])
   expect scheduler.split(together) == Pair { first: none, second: 1 }
 }
 
 // Makes up counters for a few kinds, whose speeds often add up to nearly or exactly 100%.
 fn borderline_readings(edit rng: random.Rng, pairs: [Pair]) -> List<Reading> {
-  var readings = List<Reading>()
-  for pair in pairs {
-    for (own, partner) in [(pair.first, pair.second), (pair.second, pair.first)] {
-      task = own else continue
-      progress = if partner is none { 1000 } else { [200, 499, 500, 500, 700][rng.below(5)] }
-      memory = if rng.chance(0.1) { 90 } else { 30 * (Int(task) % 3) }
-      readings.push(Reading { task, partner, progress, memory, vector: 0 })
-    }
-  }
-
-  readings
+  readings_for(pairs, (task, partner) => {
+    progress = if partner is none { 1000 } else { [200, 499, 500, 500, 700][rng.below(5)] }
+    memory = if rng.chance(0.1) { 90 } else { 30 * (Int(task) % 3) }
+    Reading { task, partner, progress, memory, vector: 0 }
+  })
 }
 
 // The rounds that each ready task would have left to run in, if it isn't in these pairs.

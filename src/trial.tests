@@ -1,14 +1,14 @@
 import random
 import ./arbitrary { Arbitrary }
+import ./fixtures { made }
 import ./ledger { Ledger }
 
 test "a score counts progress, and the waits and lag of ready tasks only" {
   var score = Score(3)
-  reading = Reading { task: 0, partner: none, progress: 1000, memory: 0, vector: 0 }
   ready = [true, true, false]
-  score.add(ready, [reading])
-  score.add(ready, [reading])
-  score.add(ready, [Reading { ..reading, task: 1 }])
+  score.add(ready, [made(0, 1000)])
+  score.add(ready, [made(0, 1000)])
+  score.add(ready, [made(1, 1000)])
   score.add([false; 3], [])
   expect (score.progress, score.longest_wait, score.worst_lag) == (3000, 2, 1000.0)
 }
@@ -80,11 +80,7 @@ test "whoever was ready before, a debt is within 0.05 of the report's lag" (seed
     var ready = List.filled_by(tasks, task => task < ready_count)
     rng.shuffle(edit ready)
     running = List.filled_by(tasks, at => u32(at)).filter(task => ready[task] and rng.chance(0.7))
-    readings = running.map(task => {
-      Reading { task, partner: none, progress: rng.between(1, 1000), memory: 0, vector: 0 }
-    })
-
-    (ready, readings)
+    (ready, running.map(task => made(task, rng.between(1, 1000))))
   })
 
   for _ in 0..repeats {
