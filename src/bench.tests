@@ -1,13 +1,13 @@
 import random
 import ./fixtures {
-  bully, calculating, known_rates, plain_total, random_plan, random_rates, seats_of, waiting,
+  bully, calculating, known_rates, plain_total, random_plan, random_rates, seats_of, memory_bound,
 }
 import ./hardware { Pair }
 import ./plan { Seat }
 
 // Returns the pair that runs, if task 2 would add 500 to the core by replacing the bully, task 1.
 fn pair_with_bully(owed: Int, is_due: Bool) -> Pair {
-  var seats = seats_of([calculating, bully, waiting])
+  var seats = seats_of([calculating, bully, memory_bound])
   seats[1] = Seat { ..seats[1], owed, is_due }
   var plan = Plan(1, seats)
   bring_in_partners(edit plan, known_rates(), 5)
@@ -21,7 +21,7 @@ test "a bad partner is passed over until it's owed enough, or is due" {
 }
 
 test "several tasks of one kind can be brought in, but not onto a reserved core" {
-  var plan = Plan(3, seats_of(List.filled(6, calculating) + [waiting; 3]))
+  var plan = Plan(3, seats_of(List.filled(6, calculating) + [memory_bound; 3]))
   plan.reserve(0, :fairness)
   bring_in_partners(edit plan, known_rates(), 5)
   expect plan.pairs().filter_map(pair => pair.second) == [5, 6, 7]

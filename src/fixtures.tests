@@ -5,7 +5,7 @@ import ./plan { Plan, Seat, empty_seat }
 import ./rates { Kind, Rates, unmeasured }
 
 pub const calculating: Kind = 3
-pub const waiting: Kind = 12
+pub const memory_bound: Kind = 12
 pub const bully: Kind = 13
 
 // A reading in which only the task and its progress matter.
@@ -28,9 +28,9 @@ pub fn readings_for(pairs: [Pair], read_counters: fn(Task, Task?) -> Reading) ->
 // Opposites go well together, and the bully goes well with nobody.
 pub fn known_rates() -> Rates {
   var known = Rates()
-  rows = [(calculating, [450, 800, 600]), (waiting, [850, 450, 300]), (bully, [550, 400, 250])]
+  rows = [(calculating, [450, 800, 600]), (memory_bound, [850, 450, 300]), (bully, [550, 400, 250])]
   for (own, row) in rows {
-    for at, partner in [calculating, waiting, bully] { known.record(own, partner, row[at], 1) }
+    for at, partner in [calculating, memory_bound, bully] { known.record(own, partner, row[at], 1) }
   }
 
   known

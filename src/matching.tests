@@ -1,23 +1,23 @@
 import random
 import ./fixtures {
-  calculating, known_rates, plain_total, random_plan, random_rates, seats_of, waiting,
+  calculating, known_rates, plain_total, random_plan, random_rates, seats_of, memory_bound,
 }
 
 test "opposites end up together" {
-  var plan = Plan(2, seats_of([calculating, waiting, waiting, calculating]))
+  var plan = Plan(2, seats_of([calculating, memory_bound, memory_bound, calculating]))
   swap_between_cores(edit plan, known_rates())
   for core in 0..2 { expect plan.seats[core].kind != plan.partner_kind(core) }
 }
 
 test "a tie isn't worth a swap" {
-  seats = seats_of([calculating, waiting, waiting, calculating])
+  seats = seats_of([calculating, memory_bound, memory_bound, calculating])
   var plan = Plan(2, seats)
   swap_between_cores(edit plan, Rates())
   expect plan.seats == seats
 }
 
 test "a reserved core keeps its pair" {
-  seats = seats_of([calculating, waiting, waiting, calculating])
+  seats = seats_of([calculating, memory_bound, memory_bound, calculating])
   var plan = Plan(2, seats)
   plan.reserve(each(0..4), :fairness)
   swap_between_cores(edit plan, known_rates())

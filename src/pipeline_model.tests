@@ -8,12 +8,12 @@ import ./pipeline
 import ./workload { Demand }
 
 // Task n is called tn. `demands` has an item for each round of its work.
-pub data Drawn { demands: List<Demand>, at: Int, after: List<Int> }
+pub data DrawnTask { demands: List<Demand>, at: Int, after: List<Int> }
 
-pub data Sample { file: Text, tasks: List<Drawn> }
+pub data DrawnPipeline { file: Text, tasks: List<DrawnTask> }
 
-pub fn draw(edit rng: random.Rng) -> Sample {
-  var file = "", tasks = List<Drawn>()
+pub fn draw(edit rng: random.Rng) -> DrawnPipeline {
+  var file = "", tasks = List<DrawnTask>()
   phases = List.filled_by(4, number => {
     (scalar, vector) = (20 * rng.below(6), 20 * rng.below(6))
     (memory, cache) = (20 * rng.below(6), 20 * rng.below(6))
@@ -39,16 +39,21 @@ pub fn draw(edit rng: random.Rng) -> Sample {
     }
 
     file.add("\n")
-    tasks.push(Drawn { demands, at, after })
+    tasks.push(DrawnTask { demands, at, after })
   }
 
-  Sample { file, tasks }
+  DrawnPipeline { file, tasks }
 }
 
 // Plays until all the work is done, and expects each round to keep the rules.
-pub fn play<P: Policy>(take policy: P, sample: Sample, promise: Int, seed: Int) -> List<Played> {
-  tasks = sample.tasks
-  var machine = Machine.for_pipeline(Frozen.of(pipeline.parse(sample.file)), seed)
+pub fn play<P: Policy>(
+  take policy: P,
+  drawn: DrawnPipeline,
+  promise: Int,
+  seed: Int,
+) -> List<Played> {
+  tasks = drawn.tasks
+  var machine = Machine.for_pipeline(Frozen.of(pipeline.parse(drawn.file)), seed)
   var run = List<Played>(), made = List.filled(tasks.size, 0), waited = List.filled(tasks.size, 0)
   loop {
     done = List.filled_by(tasks.size, task => made[task] >= 1000 * tasks[task].demands.size)
@@ -108,13 +113,13 @@ pub fn task_row(task: Int, learned: [Played], baseline: [Played]) -> Text {
     + "{partner else "(none)"} {done_round(baseline, task)}"
 }
 
-pub fn critical_path(sample: Sample, run: [Played]) -> Text {
-  all_tasks = List.filled_by(sample.tasks.size, task => task)
-  path_ending(sample, run, all_tasks, run.size).map(task => "t{task}").join(" > ")
+pub fn critical_path(drawn: DrawnPipeline, run: [Played]) -> Text {
+  all_tasks = List.filled_by(drawn.tasks.size, task => task)
+  path_ending(drawn, run, all_tasks, run.size).map(task => "t{task}").join(" > ")
 }
 
 // The path to the first of these tasks that finished in this round.
-fn path_ending(sample: Sample, run: [Played], tasks: [Int], round: Int) -> List<Int> {
+fn path_ending(drawn: DrawnPipeline, run: [Played], tasks: [Int], round: Int) -> List<Int> {
   last = tasks.filter(task => done_round(run, task) == round).min() else return []
-  path_ending(sample, run, sample.tasks[last].after, ready_round(run, last) - 1) + [last]
+  path_ending(drawn, run, drawn.tasks[last].after, ready_round(run, last) - 1) + [last]
 }

@@ -1,5 +1,5 @@
 import random
-import ./fixtures { bully, calculating, known_rates, random_plan, seats_of, waiting }
+import ./fixtures { bully, calculating, known_rates, random_plan, seats_of, memory_bound }
 import ./hardware { Pair }
 
 const stranger: Kind = 5
@@ -12,7 +12,7 @@ fn sample(edit plan: Plan, round: RoundNumber) -> Bool {
 }
 
 test "kinds that have never met are brought together" {
-  var plan = Plan(2, seats_of([calculating, stranger, waiting, waiting]))
+  var plan = Plan(2, seats_of([calculating, stranger, memory_bound, memory_bound]))
   expect sample(edit plan, 2)
   expect plan.pairs() == [
     Pair { first: 0, second: 1, purpose: :sampling },
@@ -21,14 +21,14 @@ test "kinds that have never met are brought together" {
 }
 
 test "a pairing is sampled again only when it's stale, and may be drawn from the bench" {
-  var plan = Plan(1, seats_of([calculating, waiting, bully]))
+  var plan = Plan(1, seats_of([calculating, memory_bound, bully]))
   expect not sample(edit plan, 101)
   expect sample(edit plan, 102)
   expect plan.pairs() == [Pair { first: 0, second: 2, purpose: :sampling }]
 }
 
 test "a sample doesn't bench a task that's due" {
-  var seats = seats_of([calculating, waiting, stranger])
+  var seats = seats_of([calculating, memory_bound, stranger])
   for edit seat in seats[..2] { seat.is_due = true }
   var plan = Plan(1, seats)
   expect not sample(edit plan, 2)

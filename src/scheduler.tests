@@ -1,6 +1,6 @@
 import random
 import ./arbitrary { Arbitrary }
-import ./fixtures { calculating, fewest_to_run, known_rates, readings_for, waiting }
+import ./fixtures { calculating, fewest_to_run, known_rates, readings_for, memory_bound }
 import ./hardware { Pair }
 import ./machine
 import ./trial { Score, Trial }
@@ -232,7 +232,7 @@ test "a round brings in waiting tasks that are better partners" {
   cores = each(1, 5, 32)
   var scheduler = Scheduler(Settings { tasks: 3 * cores, cores, promise: 4 })
   scheduler.rates = known_rates()
-  scheduler.kinds = List.filled(2 * cores, calculating) + List.filled(cores, waiting)
+  scheduler.kinds = List.filled(2 * cores, calculating) + List.filled(cores, memory_bound)
   for pair in scheduler.choose(List.filled(3 * cores, true)).pairs {
     expect scheduler.core_estimate(pair.first, pair.second) == 800 + 850
   }
@@ -242,7 +242,7 @@ test "a pairing that the matching avoids is sampled as soon as its reading is st
   (cores, resample) = (each(2, 6, 32), each(3, 10))
   var scheduler = Scheduler(Settings { tasks: 2 * cores, cores, promise: 1, resample })
   scheduler.rates = known_rates()  // Its readings are from round 1.
-  scheduler.kinds = List.filled(cores, calculating) + List.filled(cores, waiting)
+  scheduler.kinds = List.filled(cores, calculating) + List.filled(cores, memory_bound)
   ready = List.filled(2 * cores, true)
   for round in 1..=resample + 2 {
     pairs = scheduler.choose(ready).pairs

@@ -1,5 +1,5 @@
 import random
-import ./fixtures { bully, fewest_to_run, made, readings_for, waiting }
+import ./fixtures { bully, fewest_to_run, made, readings_for, memory_bound }
 import ./hardware { Pair, Purpose, Reading, Task }
 import ./machine { Machine }
 import ./pipeline
@@ -10,9 +10,9 @@ import ./trial { Trial }
 fn after_meeting(first_speed: Int, second_speed: Int) -> Scheduler {
   var scheduler =
     Scheduler(Settings { tasks: 2, cores: 1, promise: 9, resample: 3, take_turns: true })
-  scheduler.kinds = [bully, waiting]
-  scheduler.rates.record(bully, waiting, first_speed, 1)
-  scheduler.rates.record(waiting, bully, second_speed, 1)
+  scheduler.kinds = [bully, memory_bound]
+  scheduler.rates.record(bully, memory_bound, first_speed, 1)
+  scheduler.rates.record(memory_bound, bully, second_speed, 1)
   scheduler.rounds_observed = 1
   scheduler
 }

@@ -85,22 +85,22 @@ test "every printed figure agrees with a plain recount of the run" (seed: u32) w
 // What a pipeline's run with --trace should print, with one space between words.
 fn expected_pipeline_lines(
   settings: Settings,
-  sample: pipeline_model.Sample,
+  drawn: pipeline_model.DrawnPipeline,
   seed: Int,
 ) -> List<Text> {
   arbitrary = Arbitrary(settings.tasks, settings.cores, settings.promise, seed)
-  learned = pipeline_model.play(scheduler.Scheduler(settings), sample, settings.promise, seed)
-  baseline = pipeline_model.play(arbitrary, sample, settings.promise, seed)
+  learned = pipeline_model.play(scheduler.Scheduler(settings), drawn, settings.promise, seed)
+  baseline = pipeline_model.play(arbitrary, drawn, settings.promise, seed)
 
   var lines = model.trace_lines(learned, task => "t{task}")
   lines.push("When each task was ready and done, with its final lag and most frequent partner")
   lines.push("task ready done lag partner done if arbitrary")
   for task in 0..settings.tasks { lines.push(pipeline_model.task_row(task, learned, baseline)) }
 
-  work = 1000 * sample.tasks.sum(task => task.demands.size)
+  work = 1000 * drawn.tasks.sum(task => task.demands.size)
   lines.append([
     "",
-    "Critical path: {pipeline_model.critical_path(sample, learned)}",
+    "Critical path: {pipeline_model.critical_path(drawn, learned)}",
     "",
     "Results",
     legend,
@@ -117,19 +117,19 @@ test "a pipeline keeps the rules on both sides, and prints what a recount gives"
     with scenarios {
   set_time_limit(120s)
   var rng = random.new(seed)
-  sample = pipeline_model.draw(edit rng)
-  (tasks, cores) = (sample.tasks.size, rng.between(1, 3))
+  drawn = pipeline_model.draw(edit rng)
+  (tasks, cores) = (drawn.tasks.size, rng.between(1, 3))
   (resample, tolerance) = (rng.between(1, 10), rng.between(1, 2))
   promise = turns.shortest_promise(tasks, cores) + [0, 1, 1000][rng.below(3)]
   (take_turns, flag) = each((false, ""), (true, "--take-turns"))
   settings = Settings { tasks, cores, promise, resample, tolerance, take_turns }
   with_tool(() => {
-    write_file("p.txt", sample.file)
+    write_file("p.txt", drawn.file)
     output = run_command(
       "--pipeline p.txt --cores {cores} --promise {promise} --resample {resample} "
         + "--tolerance {tolerance} --seed {seed} --trace {flag}"
     ).stdout
     expect output.lines().map(line => line.words().list().join(" "))
-      == expected_pipeline_lines(settings, sample, seed)
+      == expected_pipeline_lines(settings, drawn, seed)
   })
 }
