@@ -1,4 +1,4 @@
-import ./turns
+import ./promise { shortest_promise }
 
 fn running(pairs: [Pair]) -> List<Task> {
   (pairs.filter_map(pair => pair.first) + pairs.filter_map(pair => pair.second)).sorted()
@@ -26,7 +26,7 @@ test "no core is shared while another is empty" (seed: Int) {
 test "the baseline wastes no thread or core, and keeps any promise, even the shortest" (seed: Int) {
   var rng = random.new(seed)
   (tasks, cores) = (rng.between(1, 100), rng.between(1, each(3, 40)))
-  promise = turns.shortest_promise(tasks, cores) + each(0, 1, 5)
+  promise = shortest_promise(tasks, cores) + each(0, 1, 5)
   block_chance = each(0.0, 0.1)
   var policy = Arbitrary(tasks, cores, promise, seed), last_served = List.filled(tasks, 0)
   for round in 1..=30 {
@@ -59,7 +59,7 @@ test "the baseline favors no partner, however many tasks have to wait" {
   cores = each(1..=4)
   tasks = cores + each(1..=10)
   (possible, shared_cores) = (tasks * (tasks - 1) / 2, min(tasks - cores, cores))
-  promise = 2 * turns.shortest_promise(tasks, cores)
+  promise = 2 * shortest_promise(tasks, cores)
   var policy = Arbitrary(tasks, cores, promise, 1), met = Map<List<Task>, Int>()
   for _ in 0..500 * possible / shared_cores {
     for pair in policy.choose(List.filled(tasks, true)).pairs {

@@ -17,7 +17,7 @@ pub type Comparison {
   // The scheduler's count of each wait agrees with the score's.
   claim @learned.score.tasks.size == @scheduler.settings.tasks
   claim every task, scored in @learned.score.tasks {
-    scored.waited == @scheduler.turns.waited[task]
+    scored.waited == @scheduler.keeper.waited[task]
   }
   // Both sides have the same cores, and one has played fewer rounds only if it has finished.
   claim @arbitrary.cores == @scheduler.settings.cores

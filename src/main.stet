@@ -6,7 +6,7 @@ import ./partners { Partners }
 import ./pipeline { Pipeline }
 import ./report
 import ./scheduler { Settings }
-import ./turns
+import ./promise { shortest_promise }
 
 // Learns which of a sequencing pipeline's tasks run well together on simulated two-thread cores,
 // and compares the result with arbitrary pairing.
@@ -40,7 +40,7 @@ fn settings_for(options: Options, tasks: Count) -> Settings {
       and result.promise == (options.promise else (2 * tasks.ceil_div(2 * options.cores)))
   }
 
-  shortest = turns.shortest_promise(tasks, options.cores)
+  shortest = shortest_promise(tasks, options.cores)
   promise = options.promise else (2 * shortest)
   if promise < shortest {
     fail cli.invalid(

@@ -30,7 +30,7 @@ fn pair_text(pair: Pair, name_of: fn(Task) -> Text) -> Text {
 
 pub fn summary(comparison: Comparison, last: Round) -> Text {
   // The promise that's printed is the one that every round kept.
-  spec kept = comparison.scheduler.turns.promise
+  spec kept = comparison.scheduler.keeper.promise
   claim result.ends_with(
     "Promise: every ready task runs within {kept.with_noun("round", "rounds")}\n"
   )
@@ -49,7 +49,7 @@ pub fn summary(comparison: Comparison, last: Round) -> Text {
 
 // Both sides have to have finished a pipeline. `partners` has counted the learned side's rounds.
 pub fn pipeline_summary(comparison: Comparison, partners: Partners) -> Text {
-  spec kept = comparison.scheduler.turns.promise
+  spec kept = comparison.scheduler.keeper.promise
   claim result.ends_with(
     "Promise: every ready task runs within {kept.with_noun("round", "rounds")}\n"
   )

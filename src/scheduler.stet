@@ -11,7 +11,7 @@ import ./matching
 import ./plan { Plan, Seat, estimate, have_kinds, seats_held, total_is_estimate }
 import ./rates { Kind, Rates }
 import ./sampling
-import ./turns { Turns }
+import ./promise { PromiseKeeper, shortest_promise }
 
 pub const default_resample = 400
 pub const default_tolerance = 5
@@ -24,19 +24,19 @@ pub data Settings {
   // How far behind a task may fall, in rounds at full speed.
   tolerance: Rounds = default_tolerance,
   take_turns: Bool = false,  // Split a core whose two tasks do less together than one does alone.
-} where promise >= turns.shortest_promise(tasks, cores)
+} where promise >= shortest_promise(tasks, cores)
 
 pub type Scheduler {
   pub readonly settings: Settings,
   pub readonly rates: Rates,
   pub readonly kinds: List<Kind>,  // What each task looked like when it last ran.
-  pub readonly turns: Turns,
+  pub readonly keeper: PromiseKeeper,
   pub readonly ledger: Ledger,
   rounds_observed: Size = 0,
 }
   // The promise that's kept is the one in the settings.
-  claim @turns.promise == @settings.promise
-  claim @turns.cores == @settings.cores and @turns.waited.size == @settings.tasks
+  claim @keeper.promise == @settings.promise
+  claim @keeper.cores == @settings.cores and @keeper.waited.size == @settings.tasks
 
 pub fn Scheduler.new(settings: Settings) -> Scheduler {
   claim result.settings == settings
@@ -45,7 +45,7 @@ pub fn Scheduler.new(settings: Settings) -> Scheduler {
     settings,
     rates: Rates(),
     kinds: List.filled(settings.tasks, Kind(rates.unmeasured)),
-    turns: Turns(settings.tasks, settings.cores, settings.promise),
+    keeper: PromiseKeeper(settings.tasks, settings.cores, settings.promise),
     ledger: Ledger(settings.tasks),
   }
 }
@@ -61,11 +61,11 @@ pub Scheduler is Policy {
     claim every task: Task {
       if task < @settings.tasks {
         is_waiting = is_ready(ready, task) and threads_given(result.pairs, task) == 0
-        @turns.waited[task] == if is_waiting { (old @turns.waited)[task] + 1 } else { 0 }
+        @keeper.waited[task] == if is_waiting { (old @keeper.waited)[task] + 1 } else { 0 }
       }
     }
 
-    claim every rounds in @turns.waited { rounds < @settings.promise }
+    claim every rounds in @keeper.waited { rounds < @settings.promise }
     claim identical(@ledger, old @ledger)
 
     // Fairness costs throughput, so it's only for a task that has another to catch up with.
@@ -91,8 +91,8 @@ pub Scheduler is Policy {
         result.pairs == planned
       }
 
-    line = @turns.line(ready)
-    due_count = @turns.due_count(line)
+    line = @keeper.line(ready)
+    due_count = @keeper.due_count(line)
     var plan = @fair_plan(ready, line, due_count)
     spec fair = plan
     matching.swap_between_cores(edit plan, @rates)
@@ -112,12 +112,12 @@ pub Scheduler is Policy {
 
     (pairs, is_waiting) = @carry_out(plan, line)
     proof splits_keep_the_left_behind(self, plan, pairs, ready)
-    @turns.advance(line, is_waiting)
+    @keeper.advance(line, is_waiting)
     Choice { pairs, without_sample }
   }
 
   fn observe(edit self, ready: [Bool], readings: [Reading]) {
-    claim identical(@turns, old @turns)  // No reading can put off a task's turn.
+    claim identical(@keeper, old @keeper)  // No reading can put off a task's turn.
     claim @settings == old @settings
     claim @ledger.is_settlement_of(old @ledger, ready, readings)
 
@@ -146,10 +146,10 @@ fn Scheduler.swap_to_sample(self, plan: Plan, ready_count: Size) -> (Size, Size)
 
 // Returns the pairs that a plan runs after any splits, and marks the tasks that it leaves waiting.
 fn Scheduler.carry_out(self, plan: Plan, line: [Task]) -> (List<Pair>, List<Bool>) {
-  proved require @turns.can_serve(line) and every task: Task { line.count_of(task) <= 1 }
-  proved require seats_everyone(plan, line, @turns.due_count(line))
+  proved require @keeper.can_serve(line) and every task: Task { line.count_of(task) <= 1 }
+  proved require seats_everyone(plan, line, @keeper.due_count(line))
     and have_kinds(plan.seats, @kinds)
-  claim @turns.can_wait(line, result.1) and accounts_for(line, result.0, result.1)
+  claim @keeper.can_wait(line, result.1) and accounts_for(line, result.0, result.1)
   claim @runs_plan(result.0, plan) and result.1.size == @settings.tasks
   claim estimate(result.0, @kinds, @rates) >= plan.total(@rates)
   claim result.0 == plan.pairs() or estimate(result.0, @kinds, @rates) > plan.total(@rates)
@@ -162,8 +162,8 @@ fn Scheduler.carry_out(self, plan: Plan, line: [Task]) -> (List<Pair>, List<Bool
 
   var pairs = plan.pairs(), is_waiting = plan.on_bench(@settings.tasks)
   proof total_is_estimate(plan, pairs, @kinds, @rates)
-  proof bench_has_the_rest(plan, line, @turns.due_count(line))
-  proof turns.all_but_the_due_can_wait(@turns, line, is_waiting)
+  proof bench_has_the_rest(plan, line, @keeper.due_count(line))
+  proof promise.all_but_the_due_can_wait(@keeper, line, is_waiting)
   if @settings.take_turns { @split_cores(line, edit pairs, edit is_waiting) }
   (pairs, is_waiting)
 }
@@ -200,9 +200,9 @@ proof fn bench_has_the_rest(plan: Plan, line: [Task], due_count: Size) {
 
 // The seating that the promise and the debts call for, before any thought of throughput.
 fn Scheduler.fair_plan(self, ready: [Bool], line: [Task], due_count: Size) -> Plan {
-  proved require due_count <= 2 * @turns.cores
+  proved require due_count <= 2 * @keeper.cores
   proved require every task: Task { line.count_of(task) == Int(is_ready(ready, task)) }
-  claim result.cores == @turns.cores and seats_everyone(result, line, due_count)
+  claim result.cores == @keeper.cores and seats_everyone(result, line, due_count)
   claim have_kinds(result.seats, @kinds)
   claim @favors_only_left_behind(result, ready)
   claim fairness.give_gentle_partners(rates: @rates, tolerance: @settings.tolerance) called
@@ -210,7 +210,7 @@ fn Scheduler.fair_plan(self, ready: [Bool], line: [Task], due_count: Size) -> Pl
   common_debt = @ledger.common_debt(line)
   due = @seats_for(line[..due_count], common_debt, is_due: true)
   others = @seats_for(line[due_count..], common_debt, is_due: false)
-  var plan = fairness.line_up(@turns.cores, @settings.tolerance, due, others)
+  var plan = fairness.line_up(@keeper.cores, @settings.tolerance, due, others)
   spec lined_up = plan
   fairness.give_gentle_partners(edit plan, @rates, @settings.tolerance)
   proof reseating_keeps_everyone(lined_up, plan, line, due_count)

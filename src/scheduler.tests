@@ -13,7 +13,7 @@ fn settings_of_size(edit rng: random.Rng, tasks: Count, cores: Count) -> Setting
   Settings {
     tasks,
     cores,
-    promise: turns.shortest_promise(tasks, cores) + rng.below(3),
+    promise: shortest_promise(tasks, cores) + rng.below(3),
     resample: rng.between(1, 20),
     tolerance: rng.between(1, 3),
   }
@@ -82,7 +82,7 @@ test "whatever the promise, the threads that it leaves free are used to repay de
     ready = List.filled_by(settings.tasks, _ => not rng.chance(0.1))
     ready_tasks = List.filled_by(settings.tasks, at => u32(at)).filter(task => ready[task])
     forced = fewest_to_run(
-      ready_tasks.map(task => settings.promise - 1 - scheduler.turns.waited[task]),
+      ready_tasks.map(task => settings.promise - 1 - scheduler.keeper.waited[task]),
       settings.cores,
     )
 
@@ -208,7 +208,7 @@ test "a round that brings in no waiting task leaves no gain from swapping betwee
 
   // Either no task waits, or all that run are due.
   tasks = each(2 * cores - 1, 4 * cores)
-  promise = turns.shortest_promise(tasks, cores)
+  promise = shortest_promise(tasks, cores)
   var rng = random.new(tasks)
   var scheduler = Scheduler(Settings { tasks, cores, promise, resample: 2 })
   ready = List.filled(tasks, true)
@@ -314,7 +314,7 @@ test "learned pairing beats arbitrary pairing" {
 
 test "unfair slowdown is made up, even when there are threads for all" {
   (tasks, cores) = each((7, 1), (7, 4), (8, 4), (14, 4))
-  promise = 2 * turns.shortest_promise(tasks, cores)
+  promise = 2 * shortest_promise(tasks, cores)
   settings = Settings { tasks, cores, promise, tolerance: 3, take_turns: each(false, true) }
   expect score_of(Scheduler(settings), tasks, 1).worst_lag < 7000.0
   expect score_of(Arbitrary(tasks, cores, promise, 1), tasks, 1).worst_lag > 20_000.0

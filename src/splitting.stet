@@ -1,12 +1,12 @@
-// Lets two bad neighbors take turns, by leaving one thread of their core empty for a round.
+// Does what --take-turns asks: splits two bad neighbors, by leaving one of their threads empty.
 part of scheduler
 
 // Splits each core whose tasks are better apart, unless that would break the promise. `is_waiting`
 // marks the tasks of the line that have no thread.
 fn Scheduler.split_cores(self, line: [Task], edit pairs: [Pair], edit is_waiting: [Bool]) {
-  proved require is_waiting.size == @turns.waited.size and @turns.can_wait(line, is_waiting)
+  proved require is_waiting.size == @keeper.waited.size and @keeper.can_wait(line, is_waiting)
   proved require accounts_for(line, pairs, is_waiting)
-  claim @turns.can_wait(line, is_waiting) and accounts_for(line, pairs, is_waiting)
+  claim @keeper.can_wait(line, is_waiting) and accounts_for(line, pairs, is_waiting)
   claim @are_kept_or_split(pairs, old pairs)
   claim pairs == old pairs or estimate(pairs, @kinds, @rates) > estimate(old pairs, @kinds, @rates)
 
@@ -15,7 +15,7 @@ fn Scheduler.split_cores(self, line: [Task], edit pairs: [Pair], edit is_waiting
     if @task_to_wait(pair) is some(task) { is_asked[task] = true }
   }
 
-  may_wait = @turns.with_more_waiting(line, is_waiting, is_asked)
+  may_wait = @keeper.with_more_waiting(line, is_waiting, is_asked)
   for core, edit pair in pairs {
     invariant accounts_for(line, pairs, is_waiting)
     invariant every task in line { may_wait[task] or not is_waiting[task] }
@@ -29,7 +29,7 @@ fn Scheduler.split_cores(self, line: [Task], edit pairs: [Pair], edit is_waiting
     is_waiting[task] = true
   }
 
-  proof turns.fewer_can_wait(@turns, line, may_wait, is_waiting)
+  proof promise.fewer_can_wait(@keeper, line, may_wait, is_waiting)
 }
 
 // Returns the task that's owed less, if the core is one to split.
@@ -49,7 +49,8 @@ fn Scheduler.task_to_wait(self, pair: Pair) -> Task? {
 spec fn accounts_for(line: [Task], pairs: [Pair], is_waiting: [Bool]) -> Bool {
   every task: Task {
     line.count_of(task) <= 1
-      and threads_given(pairs, task) + Int(turns.is_marked(is_waiting, task)) == line.count_of(task)
+      and threads_given(pairs, task) + Int(promise.is_marked(is_waiting, task))
+        == line.count_of(task)
   }
 }
 

@@ -66,7 +66,7 @@ fn Scheduler.rounds_left(self, ready: [Bool], pairs: [Pair]) -> List<Int> {
     .filter(
       task => ready[task] and not pairs.any(pair => pair.first == task or pair.second == task)
     )
-    .map(task => @settings.promise - 1 - @turns.waited[task])
+    .map(task => @settings.promise - 1 - @keeper.waited[task])
 }
 
 test "a round is the usual one, with every split that's called for and keeps the promise" (
@@ -74,7 +74,7 @@ test "a round is the usual one, with every split that's called for and keeps the
 ) {
   var rng = random.new(seed)
   (tasks, cores, resample) = (rng.between(2, 16), rng.between(1, 4), rng.between(1, 8))
-  promise = turns.shortest_promise(tasks, cores) + [0, 0, 1, 2, 100][rng.below(5)]
+  promise = shortest_promise(tasks, cores) + [0, 0, 1, 2, 100][rng.below(5)]
   settings = Settings { tasks, cores, promise, resample, tolerance: rng.between(1, 3) }
   var scheduler = Scheduler(Settings { ..settings, take_turns: true })
   var last_met = Map<(Kind, Kind), Int>()
@@ -133,9 +133,9 @@ fn Scheduler.unsampled_pairs(self, ready: [Bool]) -> List<Pair> {
 
   var pairs = informed.choose(ready).pairs
   expect pairs.all(pair => pair.purpose is not :sampling)
-  var is_waiting = informed.turns.waited.map(rounds => rounds > 0)
+  var is_waiting = informed.keeper.waited.map(rounds => rounds > 0)
   if @settings.take_turns {
-    @split_cores(@turns.line(ready), edit pairs, edit is_waiting)
+    @split_cores(@keeper.line(ready), edit pairs, edit is_waiting)
   }
 
   pairs
@@ -145,7 +145,7 @@ test "a round is charged what it would have made with no sample, less what it ma
   var rng = random.new(seed)
   drawn = Frozen.of(pipeline.parse(pipeline_model.draw(edit rng).file))
   (tasks, cores, resample) = (drawn.jobs.size, rng.between(1, 3), rng.between(1, 6))
-  promise = turns.shortest_promise(tasks, cores) + [0, 1, 100][rng.below(3)]
+  promise = shortest_promise(tasks, cores) + [0, 1, 100][rng.below(3)]
   var scheduler =
     Scheduler(Settings { tasks, cores, promise, resample, take_turns: each(false, true) })
   var trial = Trial.for_pipeline(drawn, seed), truth = Machine.for_pipeline(drawn, seed), cost = 0

@@ -7,7 +7,7 @@ import ../main { with_tool }
 import ../model { Played }
 import ../pipeline_model
 import ../scheduler { Settings }
-import ../turns
+import ../promise { shortest_promise }
 import ../workload
 
 const legend = "(a task alone does 1 unit of work a round, and lag is work behind an equal share)"
@@ -69,7 +69,7 @@ test "every printed figure agrees with a plain recount of the run" (seed: u32) w
   (tasks, cores) = (rng.between(1, 30), rng.between(1, 8))
   (phase, rounds) = (rng.between(1, 8), rng.between(2, 40))
   (resample, tolerance) = (rng.between(1, 20), rng.between(1, 3))
-  promise = turns.shortest_promise(tasks, cores) + rng.below(3)
+  promise = shortest_promise(tasks, cores) + rng.below(3)
   (take_turns, flag) = each((false, ""), (true, "--take-turns"))
   settings = Settings { tasks, cores, promise, resample, tolerance, take_turns }
   with_tool(() => {
@@ -120,7 +120,7 @@ test "a pipeline keeps the rules on both sides, and prints what a recount gives"
   drawn = pipeline_model.draw(edit rng)
   (tasks, cores) = (drawn.tasks.size, rng.between(1, 3))
   (resample, tolerance) = (rng.between(1, 10), rng.between(1, 2))
-  promise = turns.shortest_promise(tasks, cores) + [0, 1, 1000][rng.below(3)]
+  promise = shortest_promise(tasks, cores) + [0, 1, 1000][rng.below(3)]
   (take_turns, flag) = each((false, ""), (true, "--take-turns"))
   settings = Settings { tasks, cores, promise, resample, tolerance, take_turns }
   with_tool(() => {

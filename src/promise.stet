@@ -12,7 +12,7 @@ pub fn shortest_promise(tasks: Count, cores: Count) -> Rounds {
   tasks.ceil_div(2 * cores)
 }
 
-pub type Turns {
+pub type PromiseKeeper {
   pub readonly cores: Count,
   pub readonly promise: Rounds,
   // For each task, the rounds in a row for which it has been ready and hasn't run.
@@ -24,11 +24,11 @@ pub type Turns {
   claim every task: Task { @queue.count_of(task) == Int(task < @waited.size) }
   claim every at, task in @queue { at < (@promise - @waited[task]) * 2 * @cores }
 
-pub fn Turns.new(tasks: Count, cores: Count, promise: Rounds) -> Turns {
+pub fn PromiseKeeper.new(tasks: Count, cores: Count, promise: Rounds) -> PromiseKeeper {
   require promise >= shortest_promise(tasks, cores)
   claim result.cores == cores and result.promise == promise and result.waited.size == tasks
 
-  Turns {
+  PromiseKeeper {
     cores,
     promise,
     waited: List.filled(tasks, 0),
@@ -38,7 +38,7 @@ pub fn Turns.new(tasks: Count, cores: Count, promise: Rounds) -> Turns {
 
 // Returns the ready tasks, in the queue's order. The others need no turn yet, and saving one for
 // them would take it from a task that's owed.
-pub fn Turns.line(self, ready: [Bool]) -> List<Task> {
+pub fn PromiseKeeper.line(self, ready: [Bool]) -> List<Task> {
   require ready.size == @waited.size
   claim every task: Task { result.count_of(task) == Int(is_ready(ready, task)) }
   claim @can_serve(result)
@@ -57,14 +57,14 @@ pub fn Turns.line(self, ready: [Bool]) -> List<Task> {
 }
 
 // Running these tasks in order, on all the threads, would keep the promise to each.
-pub spec fn Turns.can_serve(self, line: [Task]) -> Bool {
+pub spec fn PromiseKeeper.can_serve(self, line: [Task]) -> Bool {
   every at, task in line {
     task < @waited.size and at < (@promise - @waited[task]) * 2 * @cores
   }
 }
 
 // Returns how many tasks at the front of the line mustn't be kept waiting in this round.
-pub fn Turns.due_count(self, line: [Task]) -> Size {
+pub fn PromiseKeeper.due_count(self, line: [Task]) -> Size {
   proved require @can_serve(line)
   claim result <= min(2 * @cores, line.size)
   claim every at, task in line { at - result < @later_turns(task) }
@@ -75,10 +75,12 @@ pub fn Turns.due_count(self, line: [Task]) -> Size {
 }
 
 // How many tasks can run after this round, and before this task's time is up.
-fn Turns.later_turns(self, task: Task) -> Int { (@promise - @waited[task] - 1) * 2 * @cores }
+fn PromiseKeeper.later_turns(self, task: Task) -> Int {
+  (@promise - @waited[task] - 1) * 2 * @cores
+}
 
 // Says whether the rounds after this one could serve the marked tasks in order, and each in time.
-pub spec fn Turns.can_wait(self, line: [Task], is_waiting: [Bool]) -> Bool {
+pub spec fn PromiseKeeper.can_wait(self, line: [Task], is_waiting: [Bool]) -> Bool {
   every at, task in line {
     task < @waited.size
       and (not is_marked(is_waiting, task)
@@ -92,21 +94,21 @@ spec fn marked_count(marks: [Bool], tasks: [Task]) -> Int {
   tasks.count(task => is_marked(marks, task))
 }
 
-pub proof fn all_but_the_due_can_wait(turns: Turns, line: [Task], is_waiting: [Bool]) {
-  require turns.can_serve(line)
-  require every task in line[..turns.due_count(line)] { not is_marked(is_waiting, task) }
-  claim turns.can_wait(line, is_waiting)
+pub proof fn all_but_the_due_can_wait(keeper: PromiseKeeper, line: [Task], is_waiting: [Bool]) {
+  require keeper.can_serve(line)
+  require every task in line[..keeper.due_count(line)] { not is_marked(is_waiting, task) }
+  claim keeper.can_wait(line, is_waiting)
 }
 
-pub proof fn fewer_can_wait(turns: Turns, line: [Task], more: [Bool], fewer: [Bool]) {
-  require turns.can_wait(line, more)
+pub proof fn fewer_can_wait(keeper: PromiseKeeper, line: [Task], more: [Bool], fewer: [Bool]) {
+  require keeper.can_wait(line, more)
   require every task in line { is_marked(more, task) or not is_marked(fewer, task) }
-  claim turns.can_wait(line, fewer)
+  claim keeper.can_wait(line, fewer)
 }
 
 // Marks the tasks that are waiting, and as many of those that are asked to as the promise allows.
 // Even a task that's due can wait, if one that's further back is running in its place.
-pub fn Turns.with_more_waiting(
+pub fn PromiseKeeper.with_more_waiting(
   self,
   line: [Task],
   is_waiting: [Bool],
@@ -151,7 +153,7 @@ pub fn Turns.with_more_waiting(
 }
 
 // Ends a round, in which `is_waiting` marks the tasks of the line that didn't run.
-pub fn Turns.advance(edit self, line: [Task], is_waiting: [Bool]) {
+pub fn PromiseKeeper.advance(edit self, line: [Task], is_waiting: [Bool]) {
   proved require is_waiting.size == @waited.size and @can_serve(line)
   proved require every task in @queue { not is_waiting[task] or line.count_of(task) == 1 }
   proved require @can_wait(line, is_waiting)
