@@ -32,7 +32,7 @@ fn best_line(plan: Plan, rates: Rates, tolerance: Rounds, thread: Size, heads: [
     gain = plan.gain(rates, thread, other)
 
     // A gain of one task's full speed is worth passing over a task that's owed a tolerance more.
-    worth = gain * tolerance - (plan.seats[thread].owed - plan.seats[other].owed)
+    worth = gain * tolerance - (plan.seats[thread].net_debt - plan.seats[other].net_debt)
     if gain > 0 and worth > best_worth and plan.can_swap(thread, other) {
       (best, best_worth) = (line, worth)
     }

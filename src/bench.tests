@@ -6,9 +6,9 @@ import ./hardware { Pair }
 import ./plan { Seat }
 
 // Returns the pair that runs, if task 2 would add 500 to the core by replacing the bully, task 1.
-fn pair_with_bully(owed: Int, is_due: Bool) -> Pair {
+fn pair_with_bully(net_debt: Int, is_due: Bool) -> Pair {
   var seats = seats_of([calculating, bully, memory_bound])
-  seats[1] = Seat { ..seats[1], owed, is_due }
+  seats[1] = Seat { ..seats[1], net_debt, is_due }
   var plan = Plan(1, seats)
   bring_in_partners(edit plan, known_rates(), 5)
   plan.pair(0)

@@ -5,9 +5,11 @@ import ./hardware { Count, Rounds, Task, full_speed }
 import ./plan { Plan, Seat, empty_seat, seats_held }
 import ./rates { Kind, Rates, kind_count }
 
-fn is_far_behind(seat: Seat, tolerance: Rounds) -> Bool { seat.owed > tolerance * full_speed }
+fn is_far_behind(seat: Seat, tolerance: Rounds) -> Bool { seat.net_debt > tolerance * full_speed }
 
-fn deserves_core(seat: Seat, tolerance: Rounds) -> Bool { seat.owed > 2 * tolerance * full_speed }
+fn deserves_core(seat: Seat, tolerance: Rounds) -> Bool {
+  seat.net_debt > 2 * tolerance * full_speed
+}
 
 // Seats the tasks that are due, and then as many of the others as there's room for. The threads are
 // in order of what's owed, so any empty seats are beside the tasks that are owed the most.
@@ -29,11 +31,11 @@ pub fn line_up(
 
   // A task that's due is sure of one thread. For a second, it competes with the others by debt.
   var wanting_core = due.filter(seat => deserves_core(seat, tolerance))
-  wanting_core.sort_by_int(seat => seat.owed)
-  others.sort_by_int(seat => -seat.owed)
+  wanting_core.sort_by_int(seat => seat.net_debt)
+  others.sort_by_int(seat => -seat.net_debt)
   var room = 2 * cores - due.size, admitted = 0
   while room > 0 and admitted < others.size {
-    if wanting_core.last() is some(seat) and seat.owed >= others[admitted].owed {
+    if wanting_core.last() is some(seat) and seat.net_debt >= others[admitted].net_debt {
       _ = wanting_core.pop()
       room -= 1
     } else {
@@ -44,7 +46,7 @@ pub fn line_up(
 
   var seats = due
   seats.extend(others[..admitted])
-  seats.sort_by_int(seat => -seat.owed)
+  seats.sort_by_int(seat => -seat.net_debt)
   seats.grow_to(2 * cores, empty_seat)
   seats.extend(others[admitted..])
   Plan(cores, seats)
@@ -56,7 +58,7 @@ pub fn give_gentle_partners(edit plan: Plan, rates: Rates, tolerance: Rounds) {
   proved require every purpose in plan.purposes { purpose is :throughput }
   claim plan.is_reseating_of(old plan)
   claim every core in 0..plan.cores {
-    not plan.is_favored(core) or plan.seats[core].owed > tolerance * full_speed
+    not plan.is_for_fairness(core) or plan.first_seat(core).net_debt > tolerance * full_speed
   }
 
   var available = [0; kind_count]

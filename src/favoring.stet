@@ -21,7 +21,7 @@ spec fn Scheduler.is_left_behind(self, thread: Task?, ready: [Bool]) -> Bool {
 
 spec fn Scheduler.favors_only_left_behind(self, plan: Plan, ready: [Bool]) -> Bool {
   every core in 0..plan.cores {
-    not plan.is_favored(core) or @is_left_behind(plan.seats[core].task, ready)
+    not plan.is_for_fairness(core) or @is_left_behind(plan.first_seat(core).task, ready)
   }
 }
 

@@ -6,7 +6,7 @@ pub data Seat {
   task: Task?,
   kind: Kind,
   is_due: Bool = false,  // It has to run in this round, to keep the promise.
-  owed: Int = 0,         // Its debt, less what every ready task is owed.
+  net_debt: Int = 0,     // What it's owed, less what every ready task is owed.
 }
 
 pub const empty_seat = Seat { task: none, kind: idle }
@@ -40,6 +40,10 @@ pub fn Plan.sibling(self, thread: Size) -> Size {
 }
 
 pub fn Plan.core_of(self, thread: Size) -> Size { min(thread, @sibling(thread)) }
+
+fn Plan.is_first_thread(self, at: Size) -> Bool { at < @cores }
+
+pub spec fn Plan.first_seat(self, core: Int) -> Seat { @seats.get(core) else empty_seat }
 
 pub fn Plan.partner_kind(self, thread: Size) -> Kind { @seats[@sibling(thread)].kind }
 
@@ -129,16 +133,21 @@ pub fn Plan.can_swap(self, thread: Size, other: Size) -> Bool {
     and other != thread
     and other != @sibling(thread)
     and (other < @threads() or not @seats[thread].is_due)
-    and not @is_favored(thread)
-    and not @is_favored(other)
+    and not @holds_favored_task(thread)
+    and not @holds_favored_task(other)
 }
 
 // A core is marked for fairness for the sake of the task on its first thread, which stays there.
-pub fn Plan.is_favored(self, at: Size) -> Bool { at < @cores and @purposes[at] is :fairness }
+fn Plan.holds_favored_task(self, at: Size) -> Bool {
+  @is_first_thread(at) and @is_for_fairness(@core_of(at))
+}
+
+pub fn Plan.is_for_fairness(self, core: Size) -> Bool { @purposes[core] is :fairness }
 
 pub spec fn Plan.favors_no_more_than(self, before: Plan) -> Bool {
   @cores == before.cores and every core in 0..@cores {
-    not @is_favored(core) or (before.is_favored(core) and @seats[core] == before.seats[core])
+    not @is_for_fairness(core)
+      or (before.is_for_fairness(core) and @first_seat(core) == before.first_seat(core))
   }
 }
 

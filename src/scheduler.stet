@@ -223,7 +223,7 @@ fn Scheduler.seats_for(self, tasks: [Task], common_debt: Int, is_due: Bool) -> L
     seat.is_due == is_due
       and seat.task is some(task)
       and tasks.has(task)
-      and @ledger.owed.get(task) == seat.owed + common_debt
+      and @ledger.owed.get(task) == seat.net_debt + common_debt
   }
 
   claim every task: Task { seats_held(result, task) == tasks.count_of(task) }
@@ -232,6 +232,6 @@ fn Scheduler.seats_for(self, tasks: [Task], common_debt: Int, is_due: Bool) -> L
     task,
     kind: @kinds[task],
     is_due,
-    owed: @ledger.owed[task] - common_debt,
+    net_debt: @ledger.owed[task] - common_debt,
   })
 }
