@@ -1,6 +1,5 @@
 // How far each of a pipeline's tasks has got on one machine.
-import ./hardware { Progress, Reading, RoundNumber, Task, full_speed }
-import ./ledger
+import ./hardware { Progress, Reading, RoundNumber, Task, full_speed, made_by }
 import ./pipeline { Job, Pipeline, Step, max_amount }
 import ./workload { Demand }
 
@@ -117,7 +116,7 @@ pub fn Execution.demand(self, task: Task) -> Demand {
 pub fn Execution.advance(edit self, round: RoundNumber, readings: [Reading]) {
   claim @pipeline == old @pipeline
   claim every task in 0..@pipeline.jobs.size {
-    @work_left(task) == (old self).work_left(task) - ledger.made_by(task, readings)
+    @work_left(task) == (old self).work_left(task) - made_by(task, readings)
   }
 
   if not readings.all(reading => @is_ready(reading.task, round)) {

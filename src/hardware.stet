@@ -52,6 +52,11 @@ pub spec fn times_read(readings: [Reading], task: Task) -> Int {
   readings.count(reading => reading.task == task)
 }
 
+// The progress that these readings show for a task.
+pub spec fn made_by(task: Int, readings: [Reading]) -> Int {
+  readings.sum(reading => if reading.task == task { reading.progress } else { 0 })
+}
+
 // A way of pairing tasks. It's told nothing but these arguments.
 pub trait Policy {
   // `ready` says, for each task, whether it can run.

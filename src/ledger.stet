@@ -1,6 +1,6 @@
 // Tracks unfair slowdown. Every ready task earns an equal share of each round's progress, whether
 // or not it runs, and is owed the difference between what it has earned and what it has made.
-import ./hardware { Count, Reading, Task, full_speed }
+import ./hardware { Count, Reading, Task, full_speed, made_by }
 
 // Rounding errors are counted in this many parts of a unit of progress.
 const parts = 1_000_000_000
@@ -98,8 +98,4 @@ spec fn Ledger.lag(self, task: Int) -> Int {
 
 spec fn equal_share(ready: [Bool], readings: [Reading]) -> Int {
   readings.sum(reading => reading.progress) * parts / max(ready.count(is_ready => is_ready), 1)
-}
-
-pub spec fn made_by(task: Int, readings: [Reading]) -> Int {
-  readings.sum(reading => if reading.task == task { reading.progress } else { 0 })
 }

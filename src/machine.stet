@@ -2,9 +2,9 @@
 import random
 import ./execution { Execution }
 import ./hardware {
-  Count, Pair, Percent, Progress, Reading, Rounds, Task, full_speed, threads_given, times_read,
+  Count, Pair, Percent, Progress, Reading, Rounds, Task, full_speed, made_by, threads_given,
+  times_read,
 }
-import ./ledger
 import ./pipeline { Pipeline }
 import ./workload { Demand }
 
@@ -72,7 +72,7 @@ pub fn Machine.run(edit self, pairs: [Pair]) -> List<Reading> {
     @load is :pipeline(now)
       and now.pipeline == before.pipeline
       and every task in 0..now.pipeline.jobs.size {
-        now.work_left(task) == before.work_left(task) - ledger.made_by(task, result)
+        now.work_left(task) == before.work_left(task) - made_by(task, result)
       }
   }
 
