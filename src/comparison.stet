@@ -10,7 +10,6 @@ pub type Comparison {
   pub readonly learned: Trial,
   arbitrary: Arbitrary,
   pub readonly baseline: Trial,
-  pub readonly rounds: Size = 0,  // How many the learned side has played.
 }
   // Going by what the machine ran, no ready task has ever been left out for a whole promise.
   claim @learned.score.longest_wait < @scheduler.settings.promise
@@ -21,9 +20,8 @@ pub type Comparison {
   }
   // Both sides have the same cores, and one has played fewer rounds only if it has finished.
   claim @arbitrary.cores == @scheduler.settings.cores
-  claim @learned.rounds_played() == @rounds
-  claim @baseline.rounds_played() >= @rounds or @baseline.is_finished()
-  claim @baseline.rounds_played() <= @rounds or @learned.is_finished()
+  claim @baseline.rounds_played() >= @learned.rounds_played() or @baseline.is_finished()
+  claim @baseline.rounds_played() <= @learned.rounds_played() or @learned.is_finished()
 
 pub fn Comparison.new(settings: Settings, phase_rounds: Rounds, seed: Int) -> Comparison {
   claim result.scheduler.settings == settings
@@ -80,7 +78,6 @@ pub fn Comparison.play(edit self) -> Round {
   claim @learned.score.progress
     == old @learned.score.progress + result.readings.sum(reading => reading.progress)
 
-  @rounds += 1
   if not @baseline.is_finished() { _ = @baseline.play(edit @arbitrary) }
   @learned.play(edit @scheduler)
 }
@@ -92,7 +89,7 @@ pub fn Comparison.play_to_end<E>(edit self, handle: fn(Int, Round) fails E) {
 
   while not @learned.is_finished() {
     round = @play()
-    handle(@rounds, round)
+    handle(@learned.rounds_played(), round)
   }
 
   while not @baseline.is_finished() { _ = @baseline.play(edit @arbitrary) }

@@ -45,7 +45,7 @@ test "each side ends with its own last task, whichever ends first" {
       expect 31_000 < side.score.progress < 35_000
     }
 
-    leads.push(comparison.baseline.rounds_played() - comparison.rounds)
+    leads.push(comparison.baseline.rounds_played() - comparison.learned.rounds_played())
   }
 
   expect leads.any(lead => lead > 0) and leads.any(lead => lead < 0)

@@ -36,12 +36,12 @@ pub fn summary(comparison: Comparison, last: Round) -> Text {
   )
 
   [
-    "Pairs chosen in round {comparison.rounds}, with each task's kind and speed\n"
+    "Pairs chosen in round {comparison.learned.rounds_played()}, with each task's kind and speed\n"
       + pairs_table(comparison.scheduler, last),
     "Learned speed of each row's kind beside each column's\n"
       + "(m is waiting for memory and v is vector arithmetic, each from 0 to 3)\n"
       + rates_table(comparison.scheduler.rates),
-    "Results over {comparison.rounds.with_noun("round", "rounds")}\n"
+    "Results over {comparison.learned.rounds_played().with_noun("round", "rounds")}\n"
       + results_legend
       + results(comparison),
   ].join("\n")
@@ -171,7 +171,7 @@ fn gain_line(learned: Int, baseline: Int) -> Text {
 
 fn sampling_line(comparison: Comparison, work: Int) -> Text {
   score = comparison.learned.score
-  core_rounds = comparison.rounds * comparison.scheduler.settings.cores
+  core_rounds = comparison.learned.rounds_played() * comparison.scheduler.settings.cores
   "Sampling: {score.sampling_core_rounds} of {core_rounds} core-rounds, "
     + "at a cost of {percent(score.sampling_cost, work, places: 2)} of the throughput\n"
 }
