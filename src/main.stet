@@ -66,8 +66,10 @@ fn run_mix(options: Options) {
   io.with_stdout(
     print => for number in 1..=rounds {
       round = comparison.play()
-      if options.trace { print(report.trace_line(number, round.pairs)) }
-      if number == rounds { print(report.summary(comparison, round)) }
+      if options.trace { print(report.mix_trace_line(number, round.pairs)) }
+      if number == rounds {
+        print(report.summary(comparison, report.mix_details(comparison, round)))
+      }
     }
   )
 }
@@ -83,7 +85,7 @@ fn run_pipeline(options: Options, accepted: Frozen<Pipeline>) {
       }
     })
 
-    print(report.pipeline_summary(comparison, partners))
+    print(report.summary(comparison, report.pipeline_details(comparison, partners)))
   })
 }
 

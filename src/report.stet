@@ -2,7 +2,7 @@
 import unicode
 import ./comparison { Comparison }
 import ./execution { Execution }
-import ./hardware { Pair, Rounds, Task, full_speed }
+import ./hardware { Count, Pair, Rounds, Task, full_speed }
 import ./partners { Partners }
 import ./pipeline { Pipeline }
 import ./rates { Kind, Rates }
@@ -10,10 +10,9 @@ import ./scheduler { Scheduler }
 import ./trial { Round, Score, Trial }
 import ./workload
 
-const results_legend =
-  "(a task alone does 1 unit of work a round, and lag is work behind an equal share)\n"
-
-pub fn trace_line(round: Int, pairs: [Pair]) -> Text { round_text(round, pairs, workload.name_of) }
+pub fn mix_trace_line(round: Int, pairs: [Pair]) -> Text {
+  round_text(round, pairs, workload.name_of)
+}
 
 pub fn pipeline_trace_line(pipeline: Pipeline, round: Int, pairs: [Pair]) -> Text {
   round_text(round, pairs, task => pipeline.jobs[task].name)
@@ -28,39 +27,42 @@ fn pair_text(pair: Pair, name_of: fn(Task) -> Text) -> Text {
   if pair.purpose is :throughput { names } else { "{names} [{pair.purpose.name}]" }
 }
 
-pub fn summary(comparison: Comparison, last: Round) -> Text {
+// The whole report. `details` are its opening sections, from `mix_details` or `pipeline_details`.
+pub fn summary(comparison: Comparison, details: Text) -> Text {
   // The promise that's printed is the one that every round kept.
   spec kept = comparison.scheduler.keeper.promise
   claim result.ends_with(
     "Promise: every ready task runs within {kept.with_noun("round", "rounds")}\n"
   )
 
+  (learned, baseline) = (totals_of(comparison.learned), totals_of(comparison.baseline))
+  [
+    details,
+    results_table(comparison, learned, baseline),
+    gain_line(learned, baseline)
+      + sampling_line(comparison.learned.score, learned, comparison.scheduler.settings.cores)
+      + promise_line(comparison.scheduler.settings.promise),
+  ].join("\n")
+}
+
+pub fn mix_details(comparison: Comparison, last: Round) -> Text {
   [
     "Pairs chosen in round {comparison.learned.rounds_played()}, with each task's kind and speed\n"
       + pairs_table(comparison.scheduler, last),
     "Learned speed of each row's kind beside each column's\n"
       + "(m is waiting for memory and v is vector arithmetic, each from 0 to 3)\n"
       + rates_table(comparison.scheduler.rates),
-    "Results over {comparison.learned.rounds_played().with_noun("round", "rounds")}\n"
-      + results_legend
-      + results(comparison),
   ].join("\n")
 }
 
 // Both sides have to have finished a pipeline. `partners` has counted the learned side's rounds.
-pub fn pipeline_summary(comparison: Comparison, partners: Partners) -> Text {
-  spec kept = comparison.scheduler.keeper.promise
-  claim result.ends_with(
-    "Promise: every ready task runs within {kept.with_noun("round", "rounds")}\n"
-  )
-
+pub fn pipeline_details(comparison: Comparison, partners: Partners) -> Text {
   learned = execution_of(comparison.learned)
   path = learned.critical_path().map(task => learned.pipeline.jobs[task].name)
   [
     "When each task was ready and done, with its final lag and most frequent partner\n"
       + tasks_table(comparison, partners),
     "Critical path: {path.join(" > ")}\n",
-    "Results\n" + results_legend + pipeline_results(comparison, learned.pipeline),
   ].join("\n")
 }
 
@@ -130,59 +132,72 @@ fn rate_text(learned: Rates, own: Kind, partner: Kind) -> Text {
   }
 }
 
-fn results(comparison: Comparison) -> Text {
-  learned = comparison.learned.score
-  baseline = comparison.baseline.score
-  rows: List<List<Text>> = [
-    ["pairing", "throughput", "worst lag", "longest wait"],
-    ["learned"] + score_cells(comparison.learned, learned.progress),
-    ["arbitrary"] + score_cells(comparison.baseline, baseline.progress),
-  ]
+// A side's throughput is its work, in thousandths, over its rounds.
+data Totals { work: Int, rounds: Int }
 
-  unicode.format_table(rows, [:left, :right, :right, :right])
-    + gain_line(learned.progress, baseline.progress)
-    + sampling_line(comparison, learned.progress)
-    + promise_line(comparison.scheduler.settings.promise)
+fn totals_of(side: Trial) -> Totals {
+  // A pipeline's work is its file's, without the spare progress of each task's last round.
+  work = match side.execution() {
+    some(execution) => {
+      full_speed * execution.pipeline.jobs.sum(job => job.steps.sum(step => step.work))
+    }
+    none => side.score.progress
+  }
+
+  Totals { work, rounds: side.rounds_played() }
 }
 
-// Throughput counts the file's work, and not the spare progress of each task's last round.
-fn pipeline_results(comparison: Comparison, pipeline: Pipeline) -> Text {
-  work = full_speed * pipeline.jobs.sum(job => job.steps.sum(step => step.work))
-  learned = comparison.learned
-  baseline = comparison.baseline
-  rows: List<List<Text>> = [
+fn results_table(comparison: Comparison, learned: Totals, baseline: Totals) -> Text {
+  var title = "Results"
+  var rows: List<List<Text>> = [
     ["pairing", "rounds", "throughput", "worst lag", "longest wait"],
-    ["learned", "{learned.rounds_played()}"] + score_cells(learned, work),
-    ["arbitrary", "{baseline.rounds_played()}"] + score_cells(baseline, work),
+    results_row("learned", learned, comparison.learned.score),
+    results_row("arbitrary", baseline, comparison.baseline.score),
   ]
 
-  // Both sides did the same work, so their throughputs are in the inverse ratio of their rounds.
-  unicode.format_table(rows, [:left, :right, :right, :right, :right])
-    + gain_line(baseline.rounds_played(), learned.rounds_played())
-    + sampling_line(comparison, work)
-    + promise_line(comparison.scheduler.settings.promise)
+  // In the built-in mix, both sides play the same rounds, so the title has them and no column does.
+  if comparison.learned.execution() is none {
+    title.add(" over {learned.rounds.with_noun("round", "rounds")}")
+    for edit row in rows { _ = row.remove(1) }
+  }
+
+  "{title}\n(a task alone does 1 unit of work a round, and lag is work behind an equal share)\n"
+    + unicode.format_table(rows, [:left, :right, :right, :right, :right])
 }
 
-// The two numbers are in the ratio of the sides' throughputs.
-fn gain_line(learned: Int, baseline: Int) -> Text {
-  sign = if learned >= baseline { "+" } else { "" }
-  "\nThroughput: {sign}{percent(learned - baseline, baseline)} against arbitrary pairing\n"
+fn results_row(pairing: Str, totals: Totals, score: Score) -> List<Text> {
+  throughput = F64(totals.work) / F64(totals.rounds * full_speed)
+  [
+    pairing,
+    "{totals.rounds}",
+    throughput.to_fixed(2),
+    lag_text(score.worst_lag),
+    "{score.longest_wait}",
+  ]
 }
 
-fn sampling_line(comparison: Comparison, work: Int) -> Text {
-  score = comparison.learned.score
-  core_rounds = comparison.learned.rounds_played() * comparison.scheduler.settings.cores
-  "Sampling: {score.sampling_core_rounds} of {core_rounds} core-rounds, "
-    + "at a cost of {percent(score.sampling_cost, work, places: 2)} of the throughput\n"
+// The learned side gains by doing more work in the same rounds, or the same work in fewer.
+fn gain_line(learned: Totals, baseline: Totals) -> Text {
+  require learned.rounds == baseline.rounds or learned.work == baseline.work
+
+  gain = if learned.rounds == baseline.rounds {
+    extra_work = learned.work - baseline.work
+    signed_percent(extra_work, baseline.work)
+  } else {
+    rounds_saved = baseline.rounds - learned.rounds
+    signed_percent(rounds_saved, learned.rounds)
+  }
+
+  "Throughput: {gain} against arbitrary pairing\n"
+}
+
+fn sampling_line(score: Score, totals: Totals, cores: Count) -> Text {
+  "Sampling: {score.sampling_core_rounds} of {totals.rounds * cores} core-rounds, "
+    + "at a cost of {percent(score.sampling_cost, totals.work, places: 2)} of the throughput\n"
 }
 
 fn promise_line(promise: Rounds) -> Text {
   "Promise: every ready task runs within {promise.with_noun("round", "rounds")}\n"
-}
-
-fn score_cells(side: Trial, work: Int) -> List<Text> {
-  throughput = F64(work) / F64(side.rounds_played() * full_speed)
-  [throughput.to_fixed(2), lag_text(side.score.worst_lag), "{side.score.longest_wait}"]
 }
 
 fn lag_text(lag: F64) -> Text {
@@ -195,6 +210,10 @@ fn thread_name(thread: Task?, name_of: fn(Task) -> Text) -> Text {
 }
 
 fn speed_text(progress: Int) -> Text { percent(progress, full_speed, places: 0) }
+
+fn signed_percent(part: Int, whole: Int) -> Text {
+  if part >= 0 { "+{percent(part, whole)}" } else { percent(part, whole) }
+}
 
 fn percent(part: Int, whole: Int, places: u8 = 1) -> Text {
   "{(100.0 * F64(part) / F64(whole)).to_fixed(places)}%"
