@@ -5,7 +5,7 @@ part of scheduler
 // marks the tasks of the line that have no thread.
 fn Scheduler.split_cores(self, line: [Task], edit pairs: [Pair], edit is_waiting: [Bool]) {
   proved require is_waiting.size == @keeper.waited.size and @keeper.can_wait(line, is_waiting)
-  proved require accounts_for(line, pairs, is_waiting)
+  proved require @settings.take_turns and accounts_for(line, pairs, is_waiting)
   claim @keeper.can_wait(line, is_waiting) and accounts_for(line, pairs, is_waiting)
   claim @are_kept_or_split(pairs, old pairs)
   claim pairs == old pairs or estimate(pairs, @kinds, @rates) > estimate(old pairs, @kinds, @rates)
@@ -43,37 +43,4 @@ fn Scheduler.task_to_wait(self, pair: Pair) -> Task? {
   if @rounds_observed - seen >= @settings.resample { return none }
 
   if @ledger.owed[first] >= @ledger.owed[second] { second } else { first }
-}
-
-// Each task of the line is either on one thread or waiting, and no other task is either.
-spec fn accounts_for(line: [Task], pairs: [Pair], is_waiting: [Bool]) -> Bool {
-  every task: Task {
-    line.count_of(task) <= 1
-      and threads_given(pairs, task) + Int(promise.is_marked(is_waiting, task))
-        == line.count_of(task)
-  }
-}
-
-spec fn Scheduler.are_kept_or_split(self, pairs: [Pair], before: [Pair]) -> Bool {
-  pairs.size == before.size
-    and every core, pair in pairs { pair == before[core] or @is_split_of(pair, before[core]) }
-}
-
-// The task that's owed more is left alone on its thread, where the table says that it does more
-// than the two together. Their kinds have met lately, and the core isn't sampling.
-spec fn Scheduler.is_split_of(self, pair: Pair, before: Pair) -> Bool {
-  (some(first), some(second)) = (before.first, before.second) else return false
-  (some(a), some(b)) = (@kinds.get(first), @kinds.get(second)) else return false
-  (some(first_owed), some(second_owed)) =
-    (@ledger.owed.get(first), @ledger.owed.get(second)) else return false
-  round = @rounds_observed + 1
-  before.purpose is not :sampling
-    and (@rates.last_seen(a, b) is some(met) and met >= round - @settings.resample)
-    and @rates.beside(a, b) + @rates.beside(b, a) < full_speed
-    and pair
-      == if second_owed > first_owed {
-        Pair { ..before, first: none }
-      } else {
-        Pair { ..before, second: none }
-      }
 }
