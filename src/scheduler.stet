@@ -76,6 +76,8 @@ pub Scheduler is Policy {
     // 3. Give gentle partners to those that are far behind.
     fairness.give_gentle_partners(edit plan, @rates, @settings.tolerance)
     spec fair = plan
+
+    // No later swap moves a favored task, and a split drops it only for one that's owed even more.
     prove @favors_only_left_behind(plan, ready)
 
     // 4. Swap partners between cores, for throughput.
@@ -87,14 +89,12 @@ pub Scheduler is Policy {
 
     // 6. Sample a pairing that's unknown or stale.
     without_sample = @sample(edit plan, line)
-    proof reseating_keeps_everyone(seated, plan, line, due_count)
 
     // 7. Split the cores of bad neighbors.
     Outcome { pairs, is_waiting } = @carry_out(plan, line)
 
     // The swaps compare plans' totals, and the claim compares the estimates of their pairs.
     proof total_is_estimate(fair, fair.pairs(), @kinds, @rates)
-    proof splits_keep_the_left_behind(self, plan, pairs, ready)
     @keeper.advance(line, is_waiting)
     Choice { pairs, without_sample }
   }

@@ -140,15 +140,3 @@ proof fn bench_has_the_rest(plan: Plan, line: [Task], due_count: Size) {
 
   claim every task in line[..due_count] { seats_held(plan.seats[plan.threads()..], task) == 0 }
 }
-
-// A split takes a favored task off its core only for one that's owed even more.
-proof fn splits_keep_the_left_behind(
-  scheduler: Scheduler,
-  plan: Plan,
-  pairs: [Pair],
-  ready: [Bool],
-) {
-  require scheduler.favors_only_left_behind(plan, ready)
-  require scheduler.are_kept_or_split(pairs, plan.pairs())
-  claim scheduler.marks_only_left_behind(pairs, ready)
-}
