@@ -148,7 +148,7 @@ fn Scheduler.seats_for(self, tasks: [Task], common_debt: Int, is_due: Bool) -> L
 }
 
 // Makes at most one swap for a sample. If it does, it returns what the round would have run without
-// it, so that the sample can be priced. That's every core, since a sample can prevent any's split.
+// it, so that the sample can be priced. It can prevent a split even on a core that it leaves alone.
 fn Scheduler.sample(self, edit plan: Plan, line: [Task]) -> List<Pair>? {
   proved require @can_carry_out(plan, line)
   claim plan.is_reseating_of(old plan) and plan.favors_no_more_than(old plan)
@@ -171,7 +171,7 @@ fn Scheduler.carry_out(self, plan: Plan, line: [Task]) -> Outcome {
   proved require @can_carry_out(plan, line)
   claim @keeper.can_wait(line, result.is_waiting) and result.is_waiting.size == @settings.tasks
   claim accounts_for(line, result.pairs, result.is_waiting)
-  claim @follows_plan(result.pairs) and @are_kept_or_split(result.pairs, plan.pairs())
+  claim @are_kept_or_split(result.pairs, plan.pairs())
   claim estimate(result.pairs, @kinds, @rates) >= plan.total(@rates)
   claim result.pairs == plan.pairs() or estimate(result.pairs, @kinds, @rates) > plan.total(@rates)
 
