@@ -169,8 +169,9 @@ data Outcome { pairs: List<Pair>, is_waiting: List<Bool> }
 
 fn Scheduler.carry_out(self, plan: Plan, line: [Task]) -> Outcome {
   proved require @can_carry_out(plan, line)
-  claim @keeper.can_wait(line, result.is_waiting) and result.is_waiting.size == @settings.tasks
+  claim result.is_waiting.size == @keeper.waited.size and @keeper.can_wait(line, result.is_waiting)
   claim accounts_for(line, result.pairs, result.is_waiting)
+  claim every task in @keeper.queue { not result.is_waiting[task] or line.count_of(task) == 1 }
   claim @are_kept_or_split(result.pairs, plan.pairs())
   claim estimate(result.pairs, @kinds, @rates) >= plan.total(@rates)
   claim result.pairs == plan.pairs() or estimate(result.pairs, @kinds, @rates) > plan.total(@rates)
